@@ -1,0 +1,100 @@
+// The geometry of a campaign, in whole steps of its finest grid. Whole numbers make a point that
+// several regions share the same value in each of them, which floats wouldn't.
+
+pub const max_steps = 1_000_000_000_000
+
+pub type Step = Int where 0 <= it <= max_steps
+pub type AxisIndex = Int where 0 <= it < 3
+
+// In a campaign with two conditions, the third step is always 0.
+pub type Point = [Step; 3]
+
+// A box, with its faces. It's flat along an axis that the campaign doesn't have.
+pub data Region { low: Point, high: Point }
+
+pub fn Region.width(self, axis: AxisIndex) -> Int { @high[axis] - @low[axis] }
+
+pub fn Region.middle(self, axis: AxisIndex) -> Step { (@low[axis] + @high[axis]) / 2 }
+
+pub fn Region.contains(self, point: Point) -> Bool {
+  @low[0] <= point[0] <= @high[0]
+    and @low[1] <= point[1] <= @high[1]
+    and @low[2] <= point[2] <= @high[2]
+}
+
+// Each half has to have a middle that's on the grid.
+pub fn Region.can_split(self, axis: AxisIndex) -> Bool { @width(axis) >= 4 }
+
+pub fn Region.halves(self, axis: AxisIndex) -> (Region, Region) {
+  var lower = self, upper = self
+  lower.high[axis] = @middle(axis)
+  upper.low[axis] = @middle(axis)
+  (lower, upper)
+}
+
+// The points at which a region is simulated: both ends and the middle of each axis, so 9 or 27.
+pub fn Region.sample_points(self) -> List<Point> {
+  combinations(@ends_and_middle(0), @ends_and_middle(1), @ends_and_middle(2))
+}
+
+pub fn Region.corners(self) -> List<Point> { combinations(@ends(0), @ends(1), @ends(2)) }
+
+fn Region.ends(self, axis: AxisIndex) -> List<Step> {
+  if @width(axis) == 0 { [@low[axis]] } else { [@low[axis], @high[axis]] }
+}
+
+fn Region.ends_and_middle(self, axis: AxisIndex) -> List<Step> {
+  if @width(axis) == 0 { [@low[axis]] } else { [@low[axis], @middle(axis), @high[axis]] }
+}
+
+fn combinations(xs: [Step], ys: [Step], zs: [Step]) -> List<Point> {
+  var points = List<Point>()
+  for x in xs {
+    for y in ys {
+      for z in zs { points.push([x, y, z]) }
+    }
+  }
+
+  points
+}
+
+// The regions that a campaign begins with: `count` along each axis, each `width` steps wide.
+pub fn coarse_regions(axis_count: Int, count: Int, width: Int) -> List<Region> {
+  require 2 <= axis_count <= 3
+
+  var starts = List<Step>()
+  for index in 0..count { starts.push(index * width) }
+  third_starts = if axis_count == 3 { starts[..] } else { starts.first_items(1) }
+  third_width = if axis_count == 3 { width } else { 0 }
+  combinations(starts, starts, third_starts)
+    .map(low => Region { low, high: [low[0] + width, low[1] + width, low[2] + third_width] })
+}
+
+// The halving of the region at this position in a mesh.
+pub data Split { region: Size, axis: AxisIndex }
+
+// The regions that the map is divided into, and the splits that made them from the coarse ones.
+pub type Mesh { pub readonly regions: List<Region>, pub readonly splits: List<Split> }
+
+pub fn Mesh.new(take coarse: List<Region>) -> Mesh { Mesh { regions: coarse, splits: [] } }
+
+pub fn Mesh.allows(self, split: Split) -> Bool {
+  split.region < @regions.size and @regions[split.region].can_split(split.axis)
+}
+
+// The lower half takes the region's position, and the upper half goes last.
+pub fn Mesh.split(edit self, split: Split) {
+  require @allows(split)
+
+  // No part of the map goes missing.
+  claim every point: Point {
+    if (old @regions).any(region => region.contains(point)) {
+      @regions.any(region => region.contains(point))
+    }
+  }
+
+  (lower, upper) = @regions[split.region].halves(split.axis)
+  @regions[split.region] = lower
+  @regions.push(upper)
+  @splits.push(split)
+}
