@@ -1,0 +1,124 @@
+// The starting conditions that a campaign varies, and their value at each point of the grid.
+import error
+import printf
+import ./grid { Point, Region, Step }
+
+// Values are written with 12 digits, and neighboring ones have to differ within the first 9, so
+// that two points never look the same in a job list.
+const written_digits = 12
+const smallest_relative_step = 1e-9
+
+// The other columns of the job lists and tables.
+const reserved_names: List<Text> = [
+  "job", "batch", "issued_at", "retry_of", "result_file", "status", "ozone", "note",
+]
+
+const name_bytes = ascii_set_where(c => c is 'a'..='z' | 'A'..='Z' | '0'..='9' | '_')
+
+pub data Axis { name: Text, low: F64, high: F64, is_log: Bool }
+
+// Reads NAME=LOW:HIGH or NAME=LOW:HIGH:log.
+pub fn parse_axis(text: Str) -> Axis {
+  read_axis(text) else fail error.other("the axis {text} isn't NAME=LOW:HIGH or NAME=LOW:HIGH:log")
+}
+
+fn read_axis(text: Str) -> Axis? {
+  (name, range) = text.cut('=')
+  (low, rest) = (try range).cut(':')
+  (high, scale) = (try rest).cut(':')
+  if scale is some(word) and word != "log" { return none }
+  Axis { name, low: try low.to_float(), high: try high.to_float(), is_log: scale is not none }
+}
+
+fn Axis.check(self, steps: Int) {
+  if @name.is_empty() or not @name[0].is_letter() or not @name.bytes.all(c => name_bytes.has(c)) {
+    fail error.other("the axis name {@name} has to be a letter and then letters, digits or _")
+  }
+
+  if reserved_names.has(@name) {
+    fail error.other("{@name} is a column, so it can't name an axis")
+  }
+
+  if not (@low.is_finite() and @high.is_finite()) {
+    fail error.other("{@name}: LOW and HIGH have to be finite")
+  }
+
+  if @low >= @high { fail error.other("{@name}: LOW has to be less than HIGH") }
+  if @is_log and @low < F64.smallest_normal() {
+    fail error.other("{@name}: a log axis has to start above 0")
+  }
+
+  relative_range = if @is_log {
+    @high.ln() - @low.ln()
+  } else {
+    @high / @magnitude() - @low / @magnitude()
+  }
+
+  if relative_range / F64(steps) < smallest_relative_step {
+    fail error.other("{@name}: the finest steps are too close to tell apart, so lower --depth")
+  }
+}
+
+fn Axis.magnitude(self) -> F64 { max(max(@low.abs(), @high.abs()), F64.smallest_normal()) }
+
+// The value that's this fraction of the way along the axis.
+pub fn Axis.value_at(self, fraction: F64) -> F64 {
+  if fraction == 0.0 { return @low }
+  if fraction == 1.0 { return @high }
+  if @is_log {
+    return (@low.ln() * (1.0 - fraction) + @high.ln() * fraction).exp()
+  }
+
+  // Where an axis passes through 0, rounding leaves something like 1e-17.
+  value = @low * (1.0 - fraction) + @high * fraction
+  if value.abs() < @magnitude() * 1e-14 { 0.0 } else { value }
+}
+
+// The coarse grid has `coarse_points` along each axis, and its spacing can be halved `depth` times.
+pub type Space {
+  pub readonly axes: List<Axis>,
+  pub readonly coarse_points: Int,
+  pub readonly depth: Int,
+  pub readonly steps: Step,
+} where 2 <= axes.size <= 3
+
+pub fn Space.new(take axes: List<Axis>, coarse_points: Int, depth: Int) -> Space {
+  if not (2 <= axes.size <= 3) { fail error.other("a campaign needs two or three axes") }
+  if Set.of(axes.map(axis => axis.name)).size < axes.size {
+    fail error.other("two axes have the same name")
+  }
+
+  if coarse_points < 3 or coarse_points % 2 == 0 {
+    fail error.other("--grid has to be an odd number, and at least 3")
+  }
+
+  if depth < 0 { fail error.other("--depth can't be negative") }
+  steps = count_steps(coarse_points, depth)
+    else fail error.other("the finest steps are too close to tell apart, so lower --depth")
+  for axis in axes { axis.check(steps) }
+  Space { axes, coarse_points, depth, steps }
+}
+
+fn count_steps(coarse_points: Int, depth: Int) -> Step? {
+  Step.of(try (coarse_points - 1).checked_mul(try Int(2).checked_pow(depth)))
+}
+
+// The number of points in the coarse grid, or none if that's too many to count.
+pub fn Space.coarse_size(self) -> Int? { @coarse_points.checked_pow(@axes.size) }
+
+pub fn Space.coarse_regions(self) -> List<Region> {
+  count = (@coarse_points - 1) / 2
+  grid.coarse_regions(@axes.size, count, @steps / count)
+}
+
+pub fn Space.bounds(self) -> Region {
+  Region { low: [0, 0, 0], high: [@steps, @steps, if @axes.size == 3 { @steps } else { 0 }] }
+}
+
+// The value of each condition at a point, as it's written in a job list.
+pub fn Space.conditions(self, point: Point) -> List<Text> {
+  List.filled_by(@axes.size, index => {
+    value = @axes[index].value_at(F64(point[index]) / F64(@steps))
+    printf.format_double(value, 'g', written_digits)
+  })
+}

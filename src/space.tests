@@ -1,0 +1,54 @@
+pub fn space_of(axes: [Text], coarse_points: Int = 5, depth: Int = 2) -> Space {
+  Space(axes.map(text => parse_axis(text)), coarse_points, depth)
+}
+
+fn refusal(axes: [Text], coarse_points: Int = 5, depth: Int = 2) -> Text {
+  _ = space_of(axes, coarse_points, depth) catch e { return "{e}" }
+  "accepted"
+}
+
+test "a point's conditions are on each axis's own scale" {
+  space = space_of(["nox=0.1:1000:log", "voc=-0.1:0.3"])
+  expect space.steps == 16
+  expect space.conditions([0, 0, 0]) == ["0.1", "-0.1"]
+  expect space.conditions([4, 4, 0]) == ["1", "0"]
+  expect space.conditions([6, 5, 0]) == ["3.16227766017", "0.025"]
+  expect space.conditions([16, 16, 0]) == ["1000", "0.3"]
+}
+
+test "a space that can't be mapped is refused" {
+  expect refusal(["a=0:1"]).contains("two or three axes")
+  expect refusal(["a=0:1", "b=0:1", "c=0:1", "d=0:1"]).contains("two or three axes")
+  expect refusal(["a=0:1", "a=0:2"]).contains("same name")
+  expect refusal(["a=0:1", each("b", "b=1", "b=0:x", "b=0:nan", "b=1:2:lin")])
+    .contains("isn't NAME")
+  expect refusal(["a=0:1", each("=0:1", "1b=0:1", "b,c=0:1")]).contains("has to be a letter")
+  expect refusal(["a=0:1", "job=0:1"]).contains("is a column")
+  expect refusal(["a=0:1", each("b=1:1", "b=2:1")]).contains("less than HIGH")
+  expect refusal(["a=0:1", "b=0:1:log"]).contains("above 0")
+}
+
+test "a grid that can't be built or written is refused" {
+  expect refusal(["a=0:1", "b=0:1"], each(-1, 1, 4)).contains("odd number")
+  expect refusal(["a=0:1", "b=0:1"], 5, -1).contains("negative")
+  expect refusal(["a=0:1", "b=0:1"], 5, each(28, 64, Int.max_value())).contains("too close")
+  expect refusal(["a=0:1", "b=1e9:1.000000001e9"]).contains("too close")
+}
+
+test "neighboring points are never written the same" (
+  low: F64,
+  high: F64,
+  is_log: Bool,
+  depth: u8,
+  position: u32,
+) {
+  axes: List<Axis> = [Axis { name: "a", low, high, is_log }, parse_axis("b=0:1")]
+  space = Space(axes, 3, Int(depth) % 30) catch _ { return }
+  step = Int(position) % space.steps
+  expect space.conditions([step, 0, 0]) != space.conditions([step + 1, 0, 0])
+}
+
+test "an axis without an end is refused" {
+  endless = Axis { name: "a", low: 0.0, high: F64.infinity(), is_log: false }
+  expect Space([endless, parse_axis("b=0:1")], 3, 0) fails error.Error { .. }
+}
