@@ -1,0 +1,130 @@
+// The record of every job that a campaign has issued. Only this module can add to it.
+import ./grid { Point }
+
+pub type Ozone = F64 where it.is_finite()
+
+// Only `finished` holds a number, so there's none to mistake a failure for.
+pub type Outcome = waiting | finished(Ozone) | failed(Text) | lost
+
+// Jobs are known by their positions in the ledger.
+pub data Job { point: Point, batch: Size, issued_at: Moment, retry_of: Size?, outcome: Outcome }
+
+// `latest` is the position of each point's most recent job.
+pub type Ledger {
+  pub readonly budget: Size,
+  pub readonly jobs: List<Job>,
+  pub readonly latest: Map<Point, Size>,
+}
+  // Issued jobs never exceed the budget.
+  claim @jobs.size <= @budget
+
+  // A point is requested only once, apart from recorded retries.
+  claim every later in 0..@jobs.size {
+    every earlier in 0..later {
+      if @jobs[earlier].point == @jobs[later].point { @jobs[later].retry_of is not none }
+    }
+  }
+
+  // A retry names an earlier job for the same point.
+  claim every position, job in @jobs {
+    if job.retry_of is some(original) { original < position and @jobs[original].point == job.point }
+  }
+
+  claim every job in @jobs { @latest.has(job.point) }
+  claim every point, position in @latest {
+    position < @jobs.size and @jobs[position].point == point
+  }
+
+pub type Refusal = over_budget | already_requested
+
+pub fn Ledger.new(budget: Size) -> Ledger { Ledger { budget, jobs: [], latest: Map() } }
+
+pub fn Ledger.budget_left(self) -> Size { @budget - @jobs.size }
+
+pub fn Ledger.waiting_count(self) -> Size { @jobs.count(job => job.outcome is :waiting) }
+
+pub fn Ledger.batch_count(self) -> Size { @jobs.last()?.batch else 0 }
+
+// Returns false, and changes nothing, if more jobs than that have been issued.
+pub fn Ledger.set_budget(edit self, budget: Size) -> Bool {
+  claim result == (budget >= @jobs.size)
+  claim @budget == if result { budget } else { old @budget }
+  claim identical(@jobs, old @jobs)
+
+  if budget < @jobs.size { return false }
+  @budget = budget
+  true
+}
+
+// A point can be requested if it never has been, or if its latest job is lost or failed. In that
+// case the new job is recorded as a retry of that one.
+pub fn Ledger.issue(edit self, point: Point, batch: Size, now: Moment) {
+  claim if fails { identical(self, old self) }
+  claim if succeeds {
+    @jobs.size == old @jobs.size + 1
+      and identical(@jobs[..old @jobs.size], (old @jobs)[..])
+      and @jobs[old @jobs.size].point == point
+      and @jobs[old @jobs.size].outcome is :waiting
+  }
+
+  // A new point is always accepted while the budget lasts.
+  claim if old @jobs.size < @budget and not (old @jobs).any(job => job.point == point) { succeeds }
+
+  // A job that's still out, or that has finished, is never retried.
+  claim if succeeds and @jobs[old @jobs.size].retry_of is some(original) {
+    @jobs[original].outcome is :lost | :failed(_)
+  }
+
+  if @jobs.size >= @budget { fail Refusal.over_budget }
+  retry_of: Size? = @latest.get(point)
+  if retry_of is some(original) and @jobs[original].outcome is :waiting | :finished(_) {
+    fail Refusal.already_requested
+  }
+
+  @latest[point] = @jobs.size
+  @jobs.push(Job { point, batch, issued_at: now, retry_of, outcome: :waiting })
+}
+
+pub fn Ledger.record(edit self, position: Size, take outcome: Outcome) {
+  require position < @jobs.size
+
+  @jobs[position].outcome = outcome
+}
+
+// How many jobs have been issued for this job's point, up to and including it.
+pub fn Ledger.attempts(self, position: Size) -> Int {
+  var count = 1, at = position
+  while @jobs[at].retry_of is some(original) {
+    count += 1
+    at = original
+  }
+
+  count
+}
+
+// What's known at each point that has been requested.
+pub type Samples = Map<Point, Outcome>
+
+// A point has the result of its latest job that finished. If none has, it has its latest outcome.
+pub fn Ledger.samples(self) -> Samples {
+  claim every job in @jobs { result.has(job.point) }
+
+  // A point only has a number that one of its own jobs finished with.
+  claim every point, outcome in result {
+    @jobs.any(job => job.point == point and identical(job.outcome, outcome))
+  }
+
+  // No result is hidden by another job for the same point.
+  claim every job in @jobs {
+    if job.outcome is :finished(_) { result.get(job.point) is some(:finished(_)) }
+  }
+
+  var samples = Map<Point, Outcome>()
+  for job in @jobs {
+    if job.outcome is :finished(_) or samples.get(job.point) is not some(:finished(_)) {
+      samples[job.point] = job.outcome
+    }
+  }
+
+  samples
+}
