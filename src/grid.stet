@@ -11,6 +11,7 @@ pub type Point = [Step; 3]
 
 // A box, with its faces. It's flat along an axis that the campaign doesn't have.
 pub data Region { low: Point, high: Point }
+  where low[0] <= high[0] and low[1] <= high[1] and low[2] <= high[2]
 
 pub fn Region.width(self, axis: AxisIndex) -> Int { @high[axis] - @low[axis] }
 
@@ -34,10 +35,36 @@ pub fn Region.halves(self, axis: AxisIndex) -> (Region, Region) {
 
 // The points at which a region is simulated: both ends and the middle of each axis, so 9 or 27.
 pub fn Region.sample_points(self) -> List<Point> {
+  claim every point in result { @contains(point) }
+
   combinations(@ends_and_middle(0), @ends_and_middle(1), @ends_and_middle(2))
 }
 
 pub fn Region.corners(self) -> List<Point> { combinations(@ends(0), @ends(1), @ends(2)) }
+
+// The smallest box around a point in the region whose corners are all sample points.
+pub fn Region.cell_around(self, point: Point) -> Region {
+  require @contains(point)
+
+  var cell = self
+  for axis in 0..3 {
+    for step in @ends_and_middle(axis) {
+      if step <= point[axis] { cell.low[axis] = max(cell.low[axis], step) }
+      if step >= point[axis] { cell.high[axis] = min(cell.high[axis], step) }
+    }
+  }
+
+  cell
+}
+
+pub fn Region.widest_axis(self) -> AxisIndex {
+  var widest: AxisIndex = 0
+  for axis in 1..3 {
+    if @width(axis) > @width(widest) { widest = axis }
+  }
+
+  widest
+}
 
 fn Region.ends(self, axis: AxisIndex) -> List<Step> {
   if @width(axis) == 0 { [@low[axis]] } else { [@low[axis], @high[axis]] }
@@ -48,6 +75,8 @@ fn Region.ends_and_middle(self, axis: AxisIndex) -> List<Step> {
 }
 
 fn combinations(xs: [Step], ys: [Step], zs: [Step]) -> List<Point> {
+  claim every point in result { xs.has(point[0]) and ys.has(point[1]) and zs.has(point[2]) }
+
   var points = List<Point>()
   for x in xs {
     for y in ys {

@@ -1,0 +1,94 @@
+const square = Region { low: [0, 0, 0], high: [8, 8, 0] }
+const finest = Region { low: [0, 0, 0], high: [2, 2, 0] }
+const within_one = Goal { tolerance: 1.0, threshold: none }
+const around_70 = Goal { tolerance: 1.0, threshold: 70.0 }
+
+fn sampled(region: Region, ozone: fn(F64, F64, F64) -> F64) -> Samples {
+  var samples = Samples()
+  for point in region.sample_points() {
+    samples[point] = :finished(ozone(F64(point[0]), F64(point[1]), F64(point[2])))
+  }
+
+  samples
+}
+
+fn split_for(status: Status, axis: AxisIndex, cause: Cause, change: F64) -> Verdict {
+  Verdict { status, sharpest: Finding { axis, cause, change } }
+}
+
+test "a steep region is settled if interpolation predicts it" {
+  samples = sampled(square, (x, y, _) => 100.0 * x - 30.0 * y + x * y)
+  expect judge(square, samples, within_one) == Verdict { status: :settled, sharpest: none }
+}
+
+test "a curved region is split along the axis that misses most" {
+  cube = Region { low: [0, 0, 0], high: [8, 8, 8] }
+  samples = sampled(cube, (x, _, z) => x * x + 2.0 * z * z)
+  expect judge(cube, samples, within_one) == split_for(:rough, 2, :miss, 32.0)
+}
+
+test "a saddle isn't settled, although its corners predict its center" {
+  expect judge(square, sampled(square, (x, y, _) => x * x - y * y), within_one).status == :rough
+}
+
+test "a miss of exactly the tolerance is allowed" {
+  samples = sampled(square, (x, _, _) => x * x)
+  expect judge(square, samples, Goal { tolerance: 16.0, threshold: none }).status == :settled
+  expect judge(square, samples, Goal { tolerance: 15.9, threshold: none }).status == :rough
+}
+
+test "a crossing is split until it's within the finest step" {
+  expect judge(square, sampled(square, (_, y, _) => 69.0 + y), around_70)
+    == split_for(:crossing, 1, :threshold, 4.0)
+  expect judge(finest, sampled(finest, (_, y, _) => 69.0 + y), around_70).status == :settled
+}
+
+test "a result at the threshold counts as above it" {
+  expect judge(square, sampled(square, (x, _, _) => 70.0 + x), around_70).status == :settled
+  expect judge(square, sampled(square, (x, _, _) => 70.0 - x), around_70).status == :crossing
+}
+
+test "a jump that the finest step can't follow stays unresolved" {
+  samples = sampled(finest, (x, _, _) => if x > 0.0 { 90.0 } else { 10.0 })
+  expect judge(finest, samples, within_one) == Verdict { status: :too_sharp, sharpest: none }
+}
+
+test "a gap is no evidence of a change, and keeps the region from settling" {
+  (outcome, status) = each(
+    (ledger.Outcome.failed("diverged"), Status.failed),
+    (ledger.Outcome.lost, Status.lost),
+    (ledger.Outcome.waiting, Status.awaiting),
+  )
+
+  // Among zeros, a gap that was read as zero would settle the region, and among nineties split it.
+  level = each(0.0, 90.0)
+  var samples = sampled(square, (_, _, _) => level)
+  samples[each(square.sample_points()[each(0..9)], [8, 3, 0])] = outcome
+  expect judge(square, samples, around_70) == Verdict { status, sharpest: none }
+}
+
+test "a region that lacks a point is unsampled" {
+  var samples = sampled(square, (_, _, _) => 5.0)
+  _ = samples.swap_remove([4, 4, 0])
+  expect judge(square, samples, within_one).status == :unsampled
+}
+
+test "a miss is found while another result is awaited" {
+  var samples = sampled(square, (x, _, _) => x * x)
+  samples[[4, 4, 0]] = :waiting
+  expect judge(square, samples, within_one) == split_for(:awaiting, 0, :miss, 16.0)
+}
+
+test "a finer neighbor's result on the border can reopen a region" {
+  var samples = sampled(square, (_, y, _) => 60.0 + y)
+  samples[[8, 1, 0]] = :finished(61.5)
+  samples[[9, 1, 0]] = :finished(500.0)
+  expect judge(square, samples, within_one).status == :settled
+  samples[[8, 1, 0]] = :finished(66.0)
+  expect judge(square, samples, within_one) == split_for(:rough, 1, :miss, 5.0)
+}
+
+test "results at the ends of the range of floats are a miss" {
+  samples = sampled(square, (x, _, _) => if x == 4.0 { F64.max_value() } else { F64.min_value() })
+  expect judge(square, samples, within_one).status == :rough
+}
