@@ -1,0 +1,56 @@
+// A campaign's whole state, and the status of each of its regions.
+import error
+import time
+import ./grid { Mesh, Region }
+import ./ledger { Job, Ledger }
+import ./space { Space }
+import ./verdict { Goal, Status }
+
+pub type Count = Int where it >= 1, "has to be at least 1"
+pub type Patience = time.Seconds where it > 0s, "has to be more than 0s"
+
+// The settings that can change while a campaign runs, apart from the ledger's budget.
+pub data Policy {
+  goal: Goal,
+  batch_size: Count,  // the most jobs that are out at once
+  lost_after: Patience,
+  attempts: Count,  // how many jobs a point gets before it's given up for lost
+}
+
+pub data Campaign { space: Space, policy: Policy, mesh: Mesh, ledger: Ledger }
+
+pub fn Campaign.new(take space: Space, policy: Policy, budget: Size) -> Campaign {
+  if space.coarse_size() is not some(needed) or needed > budget {
+    sides = List.filled(space.axes.size, "{space.coarse_points}").join("x")
+    fail error.other("a budget of {budget} can't cover the coarse grid of {sides} points")
+  }
+
+  mesh = Mesh(space.coarse_regions())
+  Campaign { space, policy, mesh, ledger: Ledger(budget) }
+}
+
+spec fn has_result(jobs: [Job], point: grid.Point) -> Bool {
+  any job in jobs { job.point == point and job.outcome is :finished(_) }
+}
+
+pub data Surveyed { region: Region, status: Status }
+
+// Everything that's reported about regions comes from here.
+pub fn Campaign.survey(self) -> List<Surveyed> {
+  claim result.size == @mesh.regions.size
+  claim every position, entry in result { entry.region == @mesh.regions[position] }
+
+  // In a settled region, a simulation has finished at every point that any job was issued for.
+  claim every entry in result {
+    if entry.status is :settled {
+      every job in @ledger.jobs {
+        if entry.region.contains(job.point) { has_result(@ledger.jobs, job.point) }
+      }
+    }
+  }
+
+  samples = @ledger.samples()
+  @mesh.regions.map(region => {
+    Surveyed { region, status: verdict.judge(region, samples, @policy.goal).status }
+  })
+}

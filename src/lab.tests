@@ -1,0 +1,41 @@
+// A pretend lab, for the tests of other modules.
+import ./campaign { Campaign, Policy }
+import ./grid { Point }
+import ./ledger { Outcome }
+import ./planner
+import ./space { Space }
+import ./verdict { Goal }
+
+// Each axis has 16 steps, and a point's conditions are the same as its steps.
+pub fn small_campaign(
+  budget: Size = 1000,
+  batch_size: Int = 1000,
+  threshold: F64? = none,
+  axis_count: Int = 2,
+  coarse_points: Int = 5,
+) -> Campaign {
+  axes = ["x=0:16", "y=0:16", "z=0:16"].first_items(axis_count).map(text => space.parse_axis(text))
+  goal = Goal { tolerance: 1.0, threshold }
+  policy = Policy { goal, batch_size, lost_after: 48h, attempts: 3 }
+  Campaign(Space(axes, coarse_points, if coarse_points == 3 { 3 } else { 2 }), policy, budget)
+}
+
+// Issues a batch, and returns its points.
+pub fn next_points(edit campaign: Campaign, retry_failed: Bool = false) -> List<Point> {
+  count = planner.issue_batch(edit campaign, Moment.epoch(), retry_failed)
+  campaign.ledger.jobs.last_items(count).map(job => job.point)
+}
+
+pub fn answer_waiting(edit campaign: Campaign, simulate_at: fn(F64, F64, F64) -> Outcome) {
+  for position in 0..campaign.ledger.jobs.size {
+    job = campaign.ledger.jobs[position]
+    if job.outcome is :waiting {
+      outcome = simulate_at(F64(job.point[0]), F64(job.point[1]), F64(job.point[2]))
+      campaign.ledger.record(position, outcome)
+    }
+  }
+}
+
+pub fn run_to_end(edit campaign: Campaign, simulate_at: fn(F64, F64, F64) -> Outcome) {
+  while next_points(edit campaign).size > 0 { answer_waiting(edit campaign, simulate_at) }
+}
