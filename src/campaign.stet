@@ -7,13 +7,12 @@ import ./space { Space }
 import ./verdict { Goal, Status }
 
 pub type Count = Int where it >= 1, "has to be at least 1"
-pub type Patience = time.Seconds where it > 0s, "has to be more than 0s"
 
 // The settings that can change while a campaign runs, apart from the ledger's budget.
 pub data Policy {
   goal: Goal,
   batch_size: Count,  // the most jobs that are out at once
-  lost_after: Patience,
+  lost_after: time.Seconds,
   attempts: Count,  // how many jobs a point gets before it's given up for lost
 }
 

@@ -1,0 +1,96 @@
+// A campaign's folder. campaign.json is the record, and the other files that are written come from
+// it.
+import error
+import io
+import ./campaign { Campaign }
+import ./results { Reading }
+import ./saved
+import ./tables
+
+fn record_path(dir: Path) -> Path { "{dir}/campaign.json" }
+
+// A lock on the folder itself wouldn't keep out other machines on a cluster's shared disk.
+fn lock_path(dir: Path) -> Path { "{dir}/.lock" }
+
+pub fn create(dir: Path, campaign: Campaign) {
+  if io.exists(record_path(dir)) { fail error.other("{dir} already has a campaign") }
+  io.make_folders("{dir}/jobs")
+  io.make_folders("{dir}/results")
+
+  // If `io.lock` made this file, only its owner could use it.
+  _ = io.open_to_write(lock_path(dir))
+  io.save_new(record_path(dir), saved.encode(campaign))
+}
+
+fn expect_campaign(dir: Path) {
+  if not io.exists(record_path(dir)) {
+    fail error.other("{dir} has no campaign. Start one with `nextruns init`")
+  }
+}
+
+// Hold this from `load` until after `commit`.
+pub fn lock(dir: Path) -> io.Lock {
+  expect_campaign(dir)
+  io.lock(lock_path(dir))
+}
+
+pub fn load(dir: Path) -> Campaign {
+  expect_campaign(dir)
+  contents = io.read(record_path(dir))
+  saved.decode(contents) catch e { fail error.other("{record_path(dir)} is damaged: {e}") }
+}
+
+// What's in results/: the jobs' files, by position, and the names that belong to no job.
+pub data Arrivals { readings: Map<Size, Reading>, strays: List<Text> }
+
+// This fails if results/ can't be listed, since otherwise every job would look lost.
+pub fn read_arrivals(dir: Path, campaign: Campaign) -> Arrivals {
+  var arrivals = Arrivals { readings: Map(), strays: [] }
+  for name in io.list_names("{dir}/results") {
+    if results.find_job(campaign, name) is some(position) {
+      arrivals.readings[position] = read_result("{dir}/results/{name}")
+    } else if not name.starts_with(".") {
+      arrivals.strays.push(name)
+    }
+  }
+
+  arrivals
+}
+
+fn read_result(path: Path) -> Reading {
+  contents = io.read(path) catch e { return :unreadable("{e.reason}") }
+  results.parse(contents)
+}
+
+fn list_name(batch: Size) -> Text { "batch-{batch.zero_pad(4)}.csv" }
+
+fn draft_path(dir: Path, batch: Size) -> Path { "{dir}/.{list_name(batch)}" }
+
+// Saves the campaign, and returns the job lists that this handed out.
+//
+// A new batch's list is drafted before the record is saved, and moved into jobs/ after. So no job
+// is handed out unrecorded, a list that a crash held back goes out on the next run, and a list that
+// the lab has moved away is never written again.
+pub fn commit(dir: Path, campaign: Campaign, has_new_batch: Bool) -> List<Path> {
+  // A run that was killed may have moved a list into jobs/, and not synced that.
+  io.make_folders("{dir}/jobs")
+  io.sync("{dir}/jobs")
+
+  latest = campaign.ledger.batch_count()
+  if has_new_batch {
+    io.save(draft_path(dir, latest), tables.job_list(campaign, latest))
+  }
+
+  io.save(record_path(dir), saved.encode(campaign))
+
+  var handed_out = List<Path>()
+  for batch in 1..=latest {
+    if io.exists(draft_path(dir, batch)) {
+      list: Path = "{dir}/jobs/{list_name(batch)}"
+      io.rename(draft_path(dir, batch), list)
+      handed_out.push(list)
+    }
+  }
+
+  handed_out
+}
