@@ -19,13 +19,25 @@ pub data Policy {
 pub data Campaign { space: Space, policy: Policy, mesh: Mesh, ledger: Ledger }
 
 pub fn Campaign.new(take space: Space, policy: Policy, budget: Size) -> Campaign {
+  check_budget(space, budget)
+  mesh = Mesh(space.coarse_regions())
+  Campaign { space, policy, mesh, ledger: Ledger(budget) }
+}
+
+pub fn Campaign.set_budget(edit self, budget: Size) {
+  check_budget(@space, budget)
+  if not @ledger.set_budget(budget) {
+    fail error.other(
+      "a budget of {budget} is less than the {@ledger.jobs.size} jobs already issued"
+    )
+  }
+}
+
+fn check_budget(space: Space, budget: Size) {
   if space.coarse_size() is not some(needed) or needed > budget {
     sides = List.filled(space.axes.size, "{space.coarse_points}").join("x")
     fail error.other("a budget of {budget} can't cover the coarse grid of {sides} points")
   }
-
-  mesh = Mesh(space.coarse_regions())
-  Campaign { space, policy, mesh, ledger: Ledger(budget) }
 }
 
 spec fn has_result(jobs: [Job], point: grid.Point) -> Bool {

@@ -66,12 +66,10 @@ fn list_name(batch: Size) -> Text { "batch-{batch.zero_pad(4)}.csv" }
 
 fn draft_path(dir: Path, batch: Size) -> Path { "{dir}/.{list_name(batch)}" }
 
-// Saves the campaign, and returns the job lists that this handed out.
-//
-// A new batch's list is drafted before the record is saved, and moved into jobs/ after. So no job
-// is handed out unrecorded, a list that a crash held back goes out on the next run, and a list that
-// the lab has moved away is never written again.
-pub fn commit(dir: Path, campaign: Campaign, has_new_batch: Bool) -> List<Path> {
+// A new batch's list is drafted before the record is saved, and moved into jobs/ after, by
+// `hand_out_lists`. So no job is handed out unrecorded, a list that a crash held back goes out on
+// the next run, and a list that the lab has moved away is never written again.
+pub fn commit(dir: Path, campaign: Campaign, has_new_batch: Bool) {
   // A run that was killed may have moved a list into jobs/, and not synced that.
   io.make_folders("{dir}/jobs")
   io.sync("{dir}/jobs")
@@ -82,9 +80,12 @@ pub fn commit(dir: Path, campaign: Campaign, has_new_batch: Bool) -> List<Path> 
   }
 
   io.save(record_path(dir), saved.encode(campaign))
+}
 
+// Call this after `commit`. It returns the lists that it moved into jobs/.
+pub fn hand_out_lists(dir: Path, campaign: Campaign) -> List<Path> {
   var handed_out = List<Path>()
-  for batch in 1..=latest {
+  for batch in 1..=campaign.ledger.batch_count() {
     if io.exists(draft_path(dir, batch)) {
       list: Path = "{dir}/jobs/{list_name(batch)}"
       io.rename(draft_path(dir, batch), list)

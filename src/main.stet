@@ -6,6 +6,7 @@ import ./ledger { Ozone }
 import ./planner
 import ./results
 import ./space { Space }
+import ./summary
 import ./verdict { Goal, Tolerance }
 
 // Remembers a lab's finished simulations, and proposes the next batch where results change most
@@ -13,8 +14,10 @@ import ./verdict { Goal, Tolerance }
 data Options { command: Command }
 
 type Command =
-  | init(dir: cli.File, Init)  // start a campaign in the folder DIR
-  | next(dir: cli.File, Next)  // read new results, and write the next job list
+  | init(dir: cli.File, Init)    // start a campaign in the folder DIR
+  | next(dir: cli.File, Next)    // read new results, and write the next job list
+  | status(dir: cli.File)        // say where the campaign stands, and change nothing
+  | set(dir: cli.File, Changes)  // change the budget or another setting
 
 type Patience = Duration where it > 0s, "has to be more than 0s"
 
@@ -33,6 +36,18 @@ data Init {
 data Next {
   retry_failed: Bool,  // also retry the points that failed or were given up for lost
 }
+
+data Changes {
+  budget: Size?,          // the most jobs to issue in all, retries included
+  tolerance: Tolerance?,  // how far interpolation may miss, in the results' unit
+  threshold: Ozone?,      // also locate where results cross this level
+  no_threshold: Bool,     // stop locating a threshold
+  batch: Count?,          // the most jobs to have out at once
+  lost_after: Patience?,  // how long a job may be silent before it's retried
+  attempts: Count?,       // jobs for one point before it's given up for lost
+}
+  where threshold is none or not no_threshold,
+    "--threshold and --no-threshold contradict each other"
 
 Options is cli.Cli { command as "COMMAND" }
 Init is cli.Cli { axes as "--axis AXIS" }
@@ -63,11 +78,48 @@ fn next(dir: Path, options: Next) -> u8 {
   arrivals = folder.read_arrivals(dir, campaign)
   updated = results.take_in(edit campaign, arrivals.readings, now)
   issued = planner.issue_batch(edit campaign, now, options.retry_failed)
-  lists = folder.commit(dir, campaign, has_new_batch: issued > 0)
+  folder.commit(dir, campaign, has_new_batch: issued > 0)
+  lists = folder.hand_out_lists(dir, campaign)
 
   Console.print("Updated {updated.with_noun("job", "jobs")}, and issued {issued}.")
   for list in lists { Console.print("New job list: {list}") }
+  Console.print(summary.describe(campaign, campaign.survey(), now))
   warn_about(arrivals, campaign)
+}
+
+// This needs no lock, since the record is one file that's replaced whole.
+fn status(dir: Path) -> u8 {
+  var campaign = folder.load(dir)
+  now = Clock.now()
+  arrivals = folder.read_arrivals(dir, campaign)
+  _ = results.take_in(edit campaign, arrivals.readings, now)
+  Console.print(summary.describe_settings(campaign))
+  Console.print(summary.describe(campaign, campaign.survey(), now))
+  warn_about(arrivals, campaign)
+}
+
+fn set(dir: Path, changes: Changes) -> u8 {
+  _lock = folder.lock(dir)
+  var campaign = folder.load(dir)
+  if changes.budget is some(budget) { campaign.set_budget(budget) }
+  was = campaign.policy
+  campaign.policy = Policy {
+    goal: Goal {
+      tolerance: changes.tolerance else was.goal.tolerance,
+      threshold: if changes.no_threshold {
+        none
+      } else {
+        changes.threshold else was.goal.threshold
+      },
+    },
+    batch_size: changes.batch else was.batch_size,
+    lost_after: changes.lost_after else was.lost_after,
+    attempts: changes.attempts else was.attempts,
+  }
+
+  folder.commit(dir, campaign, has_new_batch: false)
+  Console.print(summary.describe_settings(campaign))
+  0
 }
 
 // Returns the exit code.
@@ -94,6 +146,8 @@ fn run(command: Command) -> u8 {
   match command {
     :init(dir, options) => init(dir.path(), options)
     :next(dir, options) => next(dir.path(), options)
+    :status(dir) => status(dir.path())
+    :set(dir, changes) => set(dir.path(), changes)
   }
 }
 
