@@ -80,6 +80,10 @@ pub fn commit(dir: Path, campaign: Campaign, has_new_batch: Bool) {
   }
 
   io.save(record_path(dir), saved.encode(campaign))
+
+  survey = campaign.survey()
+  io.save("{dir}/runs.csv", tables.runs(campaign))
+  io.save("{dir}/regions.csv", tables.regions(campaign, survey))
 }
 
 // Call this after `commit`. It returns the lists that it moved into jobs/.

@@ -6,6 +6,15 @@ pub type Ozone = F64 where it.is_finite()
 // Only `finished` holds a number, so there's none to mistake a failure for.
 pub type Outcome = waiting | finished(Ozone) | failed(Text) | lost
 
+pub fn Outcome.word(self) -> Str {
+  match self {
+    :waiting => "waiting"
+    :finished(_) => "finished"
+    :failed(_) => "failed"
+    :lost => "lost"
+  }
+}
+
 // Jobs are known by their positions in the ledger.
 pub data Job { point: Point, batch: Size, issued_at: Moment, retry_of: Size?, outcome: Outcome }
 

@@ -41,10 +41,10 @@ pub fn parse(contents: [u8]) -> Reading {
 
   word = line.lower_ascii()
   if word == "lost" { return :reported(:lost) }
-  if word.starts_with("failed") {
-    return :reported(:failed(line["failed".size..].trim_chars(separators)))
-  }
 
+  // The note keeps its first word, so that a spreadsheet can't take it for a formula. A log may
+  // follow it in the file.
+  if word.starts_with("failed") { return :reported(:failed(line.cut('\n').0.trim())) }
   if word.trim_chars(signs) is "nan" | "inf" | "infinity" {
     return :reported(:failed("the result was {line}"))
   }
@@ -57,7 +57,6 @@ pub fn parse(contents: [u8]) -> Reading {
   :unreadable("it isn't one number, `failed` or `lost`")
 }
 
-const separators = ascii_set(": \t\r\n")
 const signs = ascii_set("+-")
 
 // What's known of a job, after a look at its file. A file that says something overrides the record,

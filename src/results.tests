@@ -5,8 +5,8 @@ expect parse("  4.17E+01\r\n\n") == :reported(:finished(41.7))
 expect parse("0.417D+02\n") == :reported(:finished(41.7))
 expect parse("0\n") == :reported(:finished(0.0))
 expect parse("-3\n") == :reported(:finished(-3.0))
-expect parse("FAILED: step 12\n") == :reported(:failed("step 12"))
-expect parse("failed\n") == :reported(:failed(""))
+expect parse("FAILED: step 12\r\n0\n") == :reported(:failed("FAILED: step 12"))
+expect parse("failed\n") == :reported(:failed("failed"))
 expect parse("-NaN\n") == :reported(:failed("the result was -NaN"))
 expect parse("Infinity\n") == :reported(:failed("the result was Infinity"))
 expect parse("lost\n") == :reported(:lost)

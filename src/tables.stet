@@ -1,6 +1,6 @@
 // The CSV files that the lab reads.
 import csv
-import ./campaign { Campaign }
+import ./campaign { Campaign, Surveyed }
 import ./ledger { Job }
 import ./results
 
@@ -20,6 +20,52 @@ pub fn job_list(campaign: Campaign, batch: Size) -> Text {
     for value in campaign.space.conditions(job.point) { writer.write_cell(value) }
     writer.write_cell("results/{results.file_name(campaign, position)}")
     writer.write_cell(retried_job(campaign, job))
+    writer.end_row()
+  }
+
+  writer.take_text()
+}
+
+// Every job so far. The ozone cell is empty unless the job finished.
+pub fn runs(campaign: Campaign) -> Text {
+  var writer = csv.Writer.for_programs(',', line_ending: :lf)
+  writer.write_row(
+    ["job"] + axis_names(campaign) + ["status", "ozone", "batch", "issued_at", "retry_of", "note"]
+  )
+
+  for position, job in campaign.ledger.jobs {
+    writer.write_cell(results.job_name(campaign, position))
+    for value in campaign.space.conditions(job.point) { writer.write_cell(value) }
+    writer.write_cell(job.outcome.word())
+    writer.write_cell(if job.outcome is :finished(ozone) { "{ozone}" } else { "" })
+    writer.write_cell("{job.batch}")
+    writer.write_cell("{job.issued_at}")
+    writer.write_cell(retried_job(campaign, job))
+    writer.write_cell(if job.outcome is :failed(reason) { reason } else { "" })
+    writer.end_row()
+  }
+
+  writer.take_text()
+}
+
+// Every region's status and bounds, with the unresolved ones first.
+pub fn regions(campaign: Campaign, survey: [Surveyed]) -> Text {
+  var writer = csv.Writer.for_programs(',', line_ending: :lf)
+  writer.write_cell("status")
+  for name in axis_names(campaign) {
+    writer.write_cell("{name}_low")
+    writer.write_cell("{name}_high")
+  }
+
+  writer.end_row()
+  for entry in survey.sorted_by(entry => (Int(entry.status), entry.region.low)) {
+    writer.write_cell(entry.status.name)
+    highs = campaign.space.conditions(entry.region.high)
+    for index, low in campaign.space.conditions(entry.region.low) {
+      writer.write_cell(low)
+      writer.write_cell(highs[index])
+    }
+
     writer.end_row()
   }
 
