@@ -1,5 +1,6 @@
 import ./lab { answer_waiting, next_points, run_to_end, small_campaign }
 import ./ledger { Outcome }
+import ./patch { Patch }
 import ./verdict { Status }
 
 fn statuses(campaign: Campaign) -> Set<Status> { Set.of(campaign.survey().map(it => it.status)) }
@@ -79,7 +80,7 @@ test "a finished map predicts the points that were never run" {
       for y in region.low[1]..=region.high[1] {
         point: Point = [x, y, region.low[2]]
         at = [F64(x), F64(y), F64(point[2])]
-        estimate = verdict.interpolate(region.cell_around(point), at, samples)
+        estimate = Patch.of(region.cell_around(point), samples)?.at(at)
         expect estimate is some(ozone) and ozone.is_near(ridge(at[0], at[1], at[2]), 1.0)
       }
     }

@@ -2,6 +2,7 @@
 import arrays
 import ./grid { AxisIndex, Point, Region }
 import ./ledger { Ozone, Samples }
+import ./patch { Patch }
 
 pub type Tolerance = F64 where it > 0.0 and it.is_finite(), "has to be a number above 0"
 
@@ -98,8 +99,8 @@ fn findings_at(
 ) -> List<Finding> {
   var findings = List<Finding>()
   for (axis, around) in comparisons(region, point) {
-    if interpolate(around, arrays.map(point, step => F64(step)), samples) is some(predicted) {
-      change = (ozone - predicted).abs()
+    if Patch.of(around, samples) is some(known) {
+      change = (ozone - known.at(arrays.map(point, step => F64(step)))).abs()
       if change > goal.tolerance { findings.push(Finding { axis, cause: :miss, change }) }
     }
 
@@ -132,30 +133,4 @@ fn comparisons(region: Region, point: Point) -> List<(AxisIndex, Region)> {
   }
 
   lines
-}
-
-// Interpolates linearly along each axis, at a position in steps. There's no estimate unless every
-// corner has a result.
-pub fn interpolate(cell: Region, position: [F64; 3], samples: Samples) -> F64? {
-  claim (result is not none)
-    == every corner in cell.corners() { samples.get(corner) is some(:finished(_)) }
-
-  var estimate = 0.0
-  for corner in cell.corners() {
-    some(:finished(ozone)) = samples.get(corner) else return none
-    estimate += weight(cell, corner, position) * ozone
-  }
-
-  estimate
-}
-
-fn weight(cell: Region, corner: Point, position: [F64; 3]) -> F64 {
-  var product = 1.0
-  for axis in 0..3 {
-    if cell.width(axis) > 0 {
-      product *= 1.0 - (position[axis] - F64(corner[axis])).abs() / F64(cell.width(axis))
-    }
-  }
-
-  product
 }
