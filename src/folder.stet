@@ -3,11 +3,14 @@
 import error
 import io
 import ./campaign { Campaign }
+import ./map
 import ./results { Reading }
 import ./saved
 import ./tables
 
 fn record_path(dir: Path) -> Path { "{dir}/campaign.json" }
+
+pub fn map_path(dir: Path) -> Path { "{dir}/map.svg" }
 
 // A lock on the folder itself wouldn't keep out other machines on a cluster's shared disk.
 fn lock_path(dir: Path) -> Path { "{dir}/.lock" }
@@ -84,6 +87,7 @@ pub fn commit(dir: Path, campaign: Campaign, has_new_batch: Bool) {
   survey = campaign.survey()
   io.save("{dir}/runs.csv", tables.runs(campaign))
   io.save("{dir}/regions.csv", tables.regions(campaign, survey))
+  io.save(map_path(dir), map.draw(campaign, survey))
 }
 
 // Call this after `commit`. It returns the lists that it moved into jobs/.

@@ -83,6 +83,7 @@ fn next(dir: Path, options: Next) -> u8 {
 
   Console.print("Updated {updated.with_noun("job", "jobs")}, and issued {issued}.")
   for list in lists { Console.print("New job list: {list}") }
+  Console.print("Map: {folder.map_path(dir)}")
   Console.print(summary.describe(campaign, campaign.survey(), now))
   warn_about(arrivals, campaign)
 }

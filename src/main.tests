@@ -52,6 +52,20 @@ test "results lead to the next list, and are remembered without their files" wit
   })
 }
 
+test "the map and the tables follow each change" with scenarios {
+  with_campaign(() => {
+    expect text_of("c/map.svg").contains("<title>awaiting results: 1, 0 to 100, 80</title>")
+    answer_first_batch(curved)
+    expect run_command("set c --tolerance 10").exit_code == 0
+    expect rows_of("c/regions.csv") == [["awaiting", "1", "100", "0", "80"]]
+    expect text_of("c/map.svg").contains("tolerance 10")
+    expect run_command("next c").stdout.contains("Map: c/map.svg\n")
+    expect text_of("c/map.svg").contains("<title>settled: 1, 0 to 100, 80</title>")
+    expect rows_of("c/regions.csv") == [["settled", "1", "100", "0", "80"]]
+    expect rows_of("c/runs.csv").map(row => "{row[4]}\n") == curved
+  })
+}
+
 test "a job list that was taken away isn't written again" with scenarios {
   with_campaign(() => {
     remove_file("c/jobs/batch-0001.csv")

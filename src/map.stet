@@ -1,0 +1,298 @@
+// The map, as SVG. Each row has ozone on the left and the regions' statuses on the right. Three
+// conditions get a row for each of the coarse grid's levels of the third.
+import markup
+import printf
+import ./campaign { Campaign, Surveyed }
+import ./grid { Point, Step }
+import ./ledger { Outcome, Samples }
+import ./space { Axis, Space }
+import ./summary
+import ./surface { Surface }
+import ./verdict { Goal, Status }
+
+// These are in pixels.
+const page_width = 1040
+const panel = 400
+const tile = 2
+const left_panel_x = 90
+const right_panel_x = 600
+const legend_y = 100
+const first_row_y = 250
+const row_height = 490
+
+const ink = "#222222"
+const no_estimate_color = "#e4e4e4"
+const threshold_color = "#ff3b30"
+
+const band_colors: List<Text> = [
+  "#440154", "#482173", "#433e85", "#38588c", "#2d708e", "#25858e",
+  "#1e9b8a", "#2ab07f", "#52c569", "#86d549", "#c2df23", "#fde725",
+]
+
+table status_color(status: Status) -> Str {
+  :awaiting  => "#7fb8e6"
+  :rough     => "#f7a440"
+  :crossing  => "#f7e06e"
+  :unsampled => "#c4c4c4"
+  :failed    => "#ef8a80"
+  :lost      => "#c49a78"
+  :too_sharp => "#c193d8"
+  :settled   => "#edf6ec"
+}
+
+pub fn draw(campaign: Campaign, survey: [Surveyed]) -> Text {
+  samples = campaign.ledger.samples()
+  scale = color_scale(samples)
+  layers = layers_of(campaign.space)
+  names = campaign.space.axes.map(axis => axis.name).join(", ")
+  var parts: List<Html> = [
+    "<text x='{left_panel_x}' y='36' font-size='22'>Ozone by {names}</text>",
+    label(left_panel_x, 60, summary.describe_jobs(campaign)),
+    label(left_panel_x, 78, "Goal: {summary.describe_goal(campaign.policy.goal)}"),
+    moved(left_panel_x, legend_y, ozone_legend(scale, campaign.policy.goal)),
+    moved(right_panel_x, legend_y, status_legend(campaign, survey)),
+  ]
+
+  for row, layer in layers {
+    y = first_row_y + row * row_height
+    parts.push(moved(left_panel_x, y, ozone_panel(campaign, samples, layer, scale)))
+    parts.push(moved(right_panel_x, y, status_panel(campaign, survey, samples, layer)))
+  }
+
+  height = first_row_y + layers.size * row_height - 20
+  page: Html = """
+    <svg xmlns='http://www.w3.org/2000/svg' width='{page_width}' height='{height}' viewBox='0 0 {page_width} {height}' font-family='sans-serif' font-size='13' fill='{ink}'>
+    {box(0, 0, page_width, height, "#ffffff")}{parts}</svg>
+
+    """
+  page.text()
+}
+
+// A level of the third axis, and the slab of steps that are nearer to it than to any other level.
+data Layer { level: Step, from: F64, to: F64 }
+
+fn layers_of(space: Space) -> List<Layer> {
+  spacing = space.steps / (space.coarse_points - 1)
+  List.filled_by(if space.axes.size == 3 { space.coarse_points } else { 1 }, index => {
+    level = index * spacing
+    Layer { level, from: F64(level) - F64(spacing) / 2.0, to: F64(level) + F64(spacing) / 2.0 }
+  })
+}
+
+// The lowest and highest results.
+data Scale { low: F64, high: F64 }
+
+fn color_scale(samples: Samples) -> Scale? {
+  values =
+    samples.filter_map((_, outcome) => if outcome is :finished(ozone) { F64(ozone) } else { none })
+  Scale { low: try values.min_by(value => value), high: try values.max_by(value => value) }
+}
+
+fn Scale.color(self, ozone: F64) -> Str {
+  // Halving first keeps the differences finite.
+  fraction = if @low < @high {
+    (ozone / 2.0 - @low / 2.0) / (@high / 2.0 - @low / 2.0)
+  } else {
+    0.5
+  }
+
+  band_colors[(fraction * F64(band_colors.size)).to_int_clamped(0, band_colors.size - 1)]
+}
+
+fn ozone_legend(scale: Scale?, goal: Goal) -> List<Html> {
+  var parts: List<Html> = [box(0, 54, 14, 14, no_estimate_color), label(20, 66, "no estimate")]
+  if scale is some(range) {
+    for band, color in band_colors { parts.push(box(band * 33, 0, 33, 18, color)) }
+    for third in 0..=3 {
+      fraction = F64(third) / 3.0
+      value = range.low * (1.0 - fraction) + range.high * fraction
+      parts.push(label(third * 132, 34, short_number(value), "middle"))
+    }
+  }
+
+  if goal.threshold is some(level) {
+    parts.push(box(132, 60, 14, 3, threshold_color))
+    parts.push(label(152, 66, "threshold of {level}"))
+  }
+
+  parts
+}
+
+fn ozone_panel(campaign: Campaign, samples: Samples, layer: Layer, scale: Scale?) -> List<Html> {
+  var parts: List<Html> = [box(0, 0, panel, panel, no_estimate_color)]
+  if scale is some(range) {
+    estimates = surface.estimate(
+      campaign.mesh.regions,
+      samples,
+      campaign.space.steps,
+      layer.level,
+      panel / tile,
+    )
+    parts.push(bands(estimates, range))
+    parts.push(threshold_line(estimates, campaign.policy.goal))
+  }
+
+  at = if campaign.space.axes.get(2) is some(axis) {
+    " at {axis.name} = {short_number(axis.value_at(F64(layer.level) / F64(campaign.space.steps)))}"
+  } else {
+    ""
+  }
+
+  parts + frame(campaign.space, "Ozone, interpolated{at}")
+}
+
+// Each run of tiles of one color in a row is one box.
+fn bands(estimates: Surface, scale: Scale) -> Html {
+  var boxes = List<Html>()
+  for row in 0..estimates.side {
+    colors = List.filled_by(estimates.side, column => {
+      if estimates.at(column, row) is some(ozone) { scale.color(ozone) } else { no_estimate_color }
+    })
+
+    var start = 0
+    for end in 1..=colors.size {
+      if end == colors.size or colors[end] != colors[start] {
+        top = panel - (row + 1) * tile
+        boxes.push(box(start * tile, top, (end - start) * tile, tile, colors[start]))
+        start = end
+      }
+    }
+  }
+
+  "<g shape-rendering='crispEdges'>{boxes}</g>"
+}
+
+// The edges between tiles that are on opposite sides of the threshold.
+fn threshold_line(estimates: Surface, goal: Goal) -> Html {
+  var path = ""
+  for row in 0..estimates.side {
+    for column in 0..estimates.side {
+      here = estimates.at(column, row) else continue
+      corner = "M{column * tile} {panel - row * tile}"
+      if column > 0
+          and estimates.at(column - 1, row) is some(left)
+          and goal.is_crossed(here, left) {
+        path.add("{corner}v-{tile}")
+      }
+
+      if row > 0 and estimates.at(column, row - 1) is some(below) and goal.is_crossed(here, below) {
+        path.add("{corner}h{tile}")
+      }
+    }
+  }
+
+  "<path d='{path}' fill='none' stroke='{threshold_color}' stroke-width='2' stroke-linecap='round'/>\n"
+}
+
+fn status_legend(campaign: Campaign, survey: [Surveyed]) -> List<Html> {
+  var parts = List<Html>(), y = 0
+  for status in Status.all {
+    if not survey.any(entry => entry.status == status) { continue }
+    parts.push("<g stroke='#888888'>{box(0, y, 14, 12, status_color(status))}</g>")
+    parts.push(
+      label(20, y + 11, "{status.label}, {summary.share_of_map(campaign, survey, status)}")
+    )
+    y += 15
+  }
+
+  outcomes: List<Outcome> = [:finished(0.0), :waiting, :failed(""), :lost]
+  for index, outcome in outcomes {
+    parts.push(marker(325.0, F64(index * 15 + 6), outcome))
+    parts.push(label(337, index * 15 + 11, outcome.word()))
+  }
+
+  parts
+}
+
+// This shows all of a slab, seen from above. Unresolved regions are drawn over settled ones, so
+// none can hide between two levels.
+fn status_panel(
+  campaign: Campaign,
+  survey: [Surveyed],
+  samples: Samples,
+  layer: Layer,
+) -> List<Html> {
+  space = campaign.space
+  var regions = List<Html>()
+  for Surveyed { region, status } in survey.sorted_by(entry => -Int(entry.status)) {
+    if F64(region.high[2]) <= layer.from or F64(region.low[2]) >= layer.to { continue }
+    (left, bottom) = pixel(space, region.low)
+    (right, top) = pixel(space, region.high)
+    span = "{space.conditions(region.low).join(", ")} to {space.conditions(region.high).join(", ")}"
+    regions.push("""
+      <rect x='{left}' y='{top}' width='{right - left}' height='{bottom - top}' fill='{status_color(status)}'><title>{status.label}: {span}</title></rect>
+
+      """)
+  }
+
+  var parts: List<Html> = ["<g stroke='#888888' stroke-width='0.6'>{regions}</g>\n"]
+  for entry in samples.entry_list().sorted_by(entry => entry.value is not :finished(_)) {
+    if layer.from <= F64(entry.key[2]) < layer.to {
+      (x, y) = pixel(space, entry.key)
+      parts.push(marker(x, y, entry.value))
+    }
+  }
+
+  within = if space.axes.get(2) is some(axis) {
+    from = axis.value_at(max(layer.from / F64(space.steps), 0.0))
+    to = axis.value_at(min(layer.to / F64(space.steps), 1.0))
+    " at {axis.name} {short_number(from)} to {short_number(to)}"
+  } else {
+    ""
+  }
+
+  frame(space, "Regions{within}") + parts
+}
+
+fn pixel(space: Space, point: Point) -> (F64, F64) {
+  per_step = F64(panel) / F64(space.steps)
+  (F64(point[0]) * per_step, F64(panel) - F64(point[1]) * per_step)
+}
+
+fn marker(x: F64, y: F64, outcome: Outcome) -> Html {
+  match outcome {
+    :finished(_) => "<circle cx='{x}' cy='{y}' r='1.6'/>\n"
+    :waiting => "<circle cx='{x}' cy='{y}' r='3.5' fill='#ffffff' stroke='#14508c'/>\n"
+    :failed(_) => "<path d='M{x} {y}m-4 -4l8 8m0 -8l-8 8' stroke='#a50f15' stroke-width='2'/>\n"
+    :lost => "<path d='M{x} {y}m0 -5l5 9l-10 0z' fill='#ffffff' stroke='#5c3510'/>\n"
+  }
+}
+
+// A panel's title, ticks and axis names.
+fn frame(space: Space, title: Str) -> List<Html> {
+  (across, up) = (space.axes[0], space.axes[1])
+  var parts: List<Html> = [
+    "<text x='0' y='-12' font-size='15' font-weight='bold'>{title}</text>\n",
+    label(panel / 2, panel + 42, axis_title(across), "middle"),
+    "<g transform='translate(-66 {panel / 2}) rotate(-90)'>{label(0, 0, axis_title(up), "middle")}</g>",
+  ]
+
+  for quarter in 0..=4 {
+    fraction = F64(quarter) / 4.0
+    offset = quarter * panel / 4
+    parts.push(box(offset, panel, 1, 7, ink))
+    parts.push(label(offset, panel + 22, short_number(across.value_at(fraction)), "middle"))
+    parts.push(box(-7, panel - offset, 7, 1, ink))
+    parts.push(label(-10, panel - offset + 5, short_number(up.value_at(fraction)), "end"))
+  }
+
+  parts
+}
+
+fn axis_title(axis: Axis) -> Text {
+  if axis.is_log { "{axis.name} (log scale)" } else { axis.name }
+}
+
+fn short_number(value: F64) -> Text { printf.format_double(value, 'g', 4) }
+
+fn box(x: Int, y: Int, width: Int, height: Int, color: Str) -> Html {
+  "<rect x='{x}' y='{y}' width='{width}' height='{height}' fill='{color}'/>\n"
+}
+
+fn label(x: Int, y: Int, words: Str, anchor: Str = "start") -> Html {
+  "<text x='{x}' y='{y}' text-anchor='{anchor}'>{words}</text>\n"
+}
+
+fn moved(x: Int, y: Int, parts: List<Html>) -> Html {
+  "<g transform='translate({x} {y})'>\n{parts}</g>\n"
+}

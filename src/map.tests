@@ -1,0 +1,47 @@
+import ./grid { Split }
+import ./lab { answer_waiting, next_points, run_to_end, small_campaign }
+
+fn drawn(campaign: Campaign) -> Text { draw(campaign, campaign.survey()) }
+
+test "a failure is marked, and isn't on the color scale" {
+  var campaign = small_campaign()
+  run_to_end(edit campaign, (x, y, _) => if x + y == 0.0 {
+    :failed("")
+  } else {
+    :finished(50.0 + x)
+  })
+
+  expect color_scale(campaign.ledger.samples()) == Scale { low: 50.0, high: 66.0 }
+  expect drawn(campaign).contains(
+    "<rect x='0' y='200' width='200' height='200' fill='{status_color(:failed)}'>"
+      + "<title>blocked by a failed run: 0, 0 to 8, 8</title>"
+  )
+
+  expect drawn(campaign).contains(marker(0.0, 400.0, :failed("")).text())
+  expect drawn(campaign).contains(box(0, 398, 100, 2, no_estimate_color).text())
+}
+
+test "the threshold is drawn where it's crossed" {
+  var campaign = small_campaign(threshold: 4.0)
+  run_to_end(edit campaign, (x, _, _) => :finished(x))
+  expect drawn(campaign).count("v-2") == 200
+  expect drawn(campaign).contains("M100 400v-2M100 398v-2")
+}
+
+test "an unresolved region between two levels is drawn over the settled ones" {
+  var campaign = small_campaign(axis_count: 3, coarse_points: 3)
+  for region in [0, 0, 2] { campaign.mesh.split(Split { region, axis: 2 }) }
+  _ = next_points(edit campaign)
+  answer_waiting(edit campaign, (_, _, z) => if z == 5.0 { :waiting } else { :finished(1.0) })
+  (_, some(slab)) = drawn(campaign).cut_text("Regions at z 4 to 12") else panic("there's no slab")
+  expect slab.cut_text("</g>\n<circle").0
+    .ends_with("awaiting results: 0, 0, 4 to 16, 16, 6</title></rect>\n")
+}
+
+test "any results can be drawn" {
+  (low, high) = each((0.0, 0.0), (0.0, 5e-324), (F64.min_value(), F64.max_value()))
+  var campaign = small_campaign(budget: 25, threshold: 0.0)
+  expect drawn(campaign).contains("runs not yet issued, 100%")
+  run_to_end(edit campaign, (x, _, _) => :finished(if x < 8.0 { low } else { high }))
+  expect not drawn(campaign).contains(each("NaN", "nan", "Inf", "inf"))
+}
