@@ -1,5 +1,4 @@
 // Decides whether a region is settled, and if it should be split, along which axis.
-import arrays
 import ./grid { AxisIndex, Point, Region }
 import ./ledger { Ozone, Samples }
 import ./patch { Patch }
@@ -100,7 +99,7 @@ fn findings_at(
   var findings = List<Finding>()
   for (axis, around) in comparisons(region, point) {
     if Patch.of(around, samples) is some(known) {
-      change = (ozone - known.at(arrays.map(point, step => F64(step)))).abs()
+      change = (ozone - known.at([F64(point[0]), F64(point[1]), F64(point[2])])).abs()
       if change > goal.tolerance { findings.push(Finding { axis, cause: :miss, change }) }
     }
 
