@@ -1,7 +1,7 @@
 // A campaign's whole state, and the status of each of its regions.
 import error
 import time
-import ./grid { Mesh, Region }
+import ./grid { Mesh, Point, Region }
 import ./ledger { Job, Ledger }
 import ./space { Space }
 import ./verdict { Goal, Status }
@@ -40,7 +40,7 @@ fn check_budget(space: Space, budget: Size) {
   }
 }
 
-spec fn has_result(jobs: [Job], point: grid.Point) -> Bool {
+spec fn has_result(jobs: [Job], point: Point) -> Bool {
   any job in jobs { job.point == point and job.outcome is :finished(_) }
 }
 
@@ -57,6 +57,13 @@ pub fn Campaign.survey(self) -> List<Surveyed> {
       every job in @ledger.jobs {
         if entry.region.contains(job.point) { has_result(@ledger.jobs, job.point) }
       }
+    }
+  }
+
+  // Nor is a region settled before its own points have been requested.
+  claim every entry in result {
+    if entry.status is :settled {
+      every point in entry.region.sample_points() { has_result(@ledger.jobs, point) }
     }
   }
 
