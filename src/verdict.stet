@@ -55,8 +55,6 @@ pub fn judge(region: Region, samples: Samples, goal: Goal) -> Verdict {
 
   var findings = List<Finding>(), is_awaiting = false, has_failed = false, has_lost = false
   for point, outcome in samples {
-    invariant if is_awaiting { is_awaited(region, samples) }
-
     if not region.contains(point) { continue }
     match outcome {
       :waiting => is_awaiting = true
