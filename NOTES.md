@@ -16,3 +16,30 @@
 4. A region that's awaiting a result is never called settled.
 5. No part of the map goes missing: every point is in some region.
 6. A crash, or two runs at once, never loses a recorded result or hands out a job list twice.
+
+## Other rules that a user would notice
+- A batch holds retries first, then points that regions still lack, and then new splits.
+- A split isn't begun unless the budget can pay for all of its points, so a few jobs may go unspent.
+- The budget can't be set below the coarse grid's size, or below the jobs already issued.
+- A region can be split while some of its results are still out, if the others already call for it.
+- A finer neighbor's result on a region's border counts for that region too, and can reopen it. So
+  can a corrected result, or a new tolerance or threshold. A split is never undone.
+- A result that equals the threshold is above it, and a miss that equals the tolerance is allowed.
+- A region that still misses at the finest step is "too sharp", and is never settled.
+- A failure blocks every region that touches it, but isn't itself a reason to split one.
+- A point that's been lost is given up once it has had `--attempts` jobs. `--retry-failed` retries
+  those too, as far as the batch and the budget have room, and isn't remembered for the next run.
+- A result is accepted however late it is. If a job and its retry both finish, the retry's number is
+  used. If only one does, its number is.
+- Rewriting a result file corrects the record. Removing or emptying it changes nothing.
+- A job whose file can't be used is reported on every run, and isn't called lost until the file is
+  removed or says `lost`.
+- A result may be negative, and may have Fortran's `D` exponent. Lines after `failed` are ignored.
+- A job's name is its number and a digest of its conditions. Any other file in results/ is ignored,
+  with a warning unless it's hidden.
+- If results/ can't be listed, the command stops. A link that leads out of the campaign's folder
+  isn't followed.
+- Conditions are written with 12 digits, so `init` refuses a grid whose finest steps differ by less
+  than a part in a billion. A log axis is divided and interpolated in the logarithm.
+- With three axes, the map has a row for each coarse level of the third. Its right panel shows the
+  whole slab around that level, with unresolved regions drawn over settled ones.
