@@ -18,6 +18,9 @@ pub fn Region.width(self, axis: AxisIndex) -> Int { @high[axis] - @low[axis] }
 pub fn Region.middle(self, axis: AxisIndex) -> Step { (@low[axis] + @high[axis]) / 2 }
 
 pub fn Region.contains(self, point: Point) -> Bool {
+  // Other claims rely on this one, since a job on a region's border counts as inside it.
+  claim result == not any axis in 0..3 { point[axis] < @low[axis] or point[axis] > @high[axis] }
+
   @low[0] <= point[0] <= @high[0]
     and @low[1] <= point[1] <= @high[1]
     and @low[2] <= point[2] <= @high[2]
