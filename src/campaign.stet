@@ -51,6 +51,13 @@ pub fn Campaign.survey(self) -> List<Surveyed> {
   claim result.size == @mesh.regions.size
   claim every position, entry in result { entry.region == @mesh.regions[position] }
 
+  // A region is awaiting results exactly when a job in it or on its border is waiting. So it's
+  // never called settled with a result still to come.
+  claim every entry in result {
+    (entry.status is :awaiting)
+      == any job in @ledger.jobs { job.outcome is :waiting and entry.region.contains(job.point) }
+  }
+
   // In a settled region, a simulation has finished at every point that any job was issued for.
   claim every entry in result {
     if entry.status is :settled {
