@@ -13,9 +13,10 @@
 1. No grid point is requested twice, unless the second job is recorded as a retry of the first.
 2. A failed simulation is never treated as zero, or as any other number.
 3. The jobs issued, retries included, never exceed the campaign's budget.
-4. A region that's awaiting a result is never called settled.
+4. No region is called settled while any job in it or on its border is waiting.
 5. No part of the map goes missing: every point is in some region.
 6. A crash, or two runs at once, never loses a recorded result or hands out a job list twice.
+7. A result that came late is never thrown away because its retry failed or was lost.
 
 ## Other rules that a user would notice
 - A batch holds retries first, then points that regions still lack, and then new splits.
@@ -30,7 +31,11 @@
 - A point that's been lost is given up once it has had `--attempts` jobs. `--retry-failed` retries
   those too, as far as the batch and the budget have room, and isn't remembered for the next run.
 - A result is accepted however late it is. If a job and its retry both finish, the retry's number is
-  used. If only one does, its number is.
+  used. If only one does, its number is, and the point isn't retried again, even with
+  `--retry-failed`. The same goes for a failed job whose result is corrected.
+- While a retry is out, its point is marked as waiting and the regions that touch it are awaiting
+  results, even if an earlier job has given the point a number. Meanwhile that number counts for
+  interpolation, the ozone picture and the choice of splits.
 - Rewriting a result file corrects the record. Removing or emptying it changes nothing.
 - A job whose file can't be used is reported on every run, and isn't called lost until the file is
   removed or says `lost`.

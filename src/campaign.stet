@@ -74,8 +74,8 @@ pub fn Campaign.survey(self) -> List<Surveyed> {
     }
   }
 
-  samples = @ledger.samples()
+  progress = @ledger.progress()
   @mesh.regions.map(region => {
-    Surveyed { region, status: verdict.judge(region, samples, @policy.goal).status }
+    Surveyed { region, status: verdict.judge(region, progress, @policy.goal).status }
   })
 }

@@ -115,6 +115,8 @@ pub fn Ledger.attempts(self, position: Size) -> Int {
 pub type Samples = Map<Point, Outcome>
 
 // A point has the result of its latest job that finished. If none has, it has its latest outcome.
+// These are the numbers to work with. A job may still be out at a point that has one, so whatever
+// says what's resolved needs `progress`.
 pub fn Ledger.samples(self) -> Samples {
   claim every job in @jobs { result.has(job.point) }
 
@@ -136,4 +138,23 @@ pub fn Ledger.samples(self) -> Samples {
   }
 
   samples
+}
+
+// The samples, except that a point is waiting while any of its jobs is, even if it has a number.
+pub fn Ledger.progress(self) -> Samples {
+  claim every job in @jobs { result.has(job.point) }
+  claim every job in @jobs {
+    if job.outcome is :waiting { result.get(job.point) is some(:waiting) }
+  }
+
+  claim every point, outcome in result {
+    @jobs.any(job => job.point == point and identical(job.outcome, outcome))
+  }
+
+  var progress = @samples()
+  for job in @jobs {
+    if job.outcome is :waiting { progress[job.point] = :waiting }
+  }
+
+  progress
 }

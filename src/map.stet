@@ -42,6 +42,7 @@ table status_color(status: Status) -> Str {
 
 pub fn draw(campaign: Campaign, survey: [Surveyed]) -> Text {
   samples = campaign.ledger.samples()
+  progress = campaign.ledger.progress()
   scale = color_scale(samples)
   layers = layers_of(campaign.space)
   names = campaign.space.axes.map(axis => axis.name).join(", ")
@@ -56,7 +57,7 @@ pub fn draw(campaign: Campaign, survey: [Surveyed]) -> Text {
   for row, layer in layers {
     y = first_row_y + row * row_height
     parts.push(moved(left_panel_x, y, ozone_panel(campaign, samples, layer, scale)))
-    parts.push(moved(right_panel_x, y, status_panel(campaign, survey, samples, layer)))
+    parts.push(moved(right_panel_x, y, status_panel(campaign, survey, progress, layer)))
   }
 
   height = first_row_y + layers.size * row_height - 20
@@ -209,7 +210,7 @@ fn status_legend(campaign: Campaign, survey: [Surveyed]) -> List<Html> {
 fn status_panel(
   campaign: Campaign,
   survey: [Surveyed],
-  samples: Samples,
+  progress: Samples,
   layer: Layer,
 ) -> List<Html> {
   space = campaign.space
@@ -226,7 +227,7 @@ fn status_panel(
   }
 
   var parts: List<Html> = ["<g stroke='#888888' stroke-width='0.6'>{regions}</g>\n"]
-  for entry in samples.entry_list().sorted_by(entry => entry.value is not :finished(_)) {
+  for entry in progress.entry_list().sorted_by(entry => entry.value is not :finished(_)) {
     if layer.from <= F64(entry.key[2]) < layer.to {
       (x, y) = pixel(space, entry.key)
       parts.push(marker(x, y, entry.value))
