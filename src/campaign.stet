@@ -74,6 +74,16 @@ pub fn Campaign.survey(self) -> List<Surveyed> {
     }
   }
 
+  // A failure or a loss only blocks a region at a point where no job has finished, so a late result
+  // isn't thrown away with its retry.
+  claim every entry in result {
+    if entry.status is :failed | :lost {
+      any job in @ledger.jobs {
+        entry.region.contains(job.point) and not has_result(@ledger.jobs, job.point)
+      }
+    }
+  }
+
   progress = @ledger.progress()
   @mesh.regions.map(region => {
     Surveyed { region, status: verdict.judge(region, progress, @policy.goal).status }

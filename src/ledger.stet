@@ -151,6 +151,11 @@ pub fn Ledger.progress(self) -> Samples {
     @jobs.any(job => job.point == point and identical(job.outcome, outcome))
   }
 
+  // A retry that failed or was lost never hides a result.
+  claim every job in @jobs {
+    if job.outcome is :finished(_) { result.get(job.point) is some(:finished(_) | :waiting) }
+  }
+
   var progress = @samples()
   for job in @jobs {
     if job.outcome is :waiting { progress[job.point] = :waiting }

@@ -3,6 +3,12 @@ import ./lab { answer_waiting, next_points, run_to_end, small_campaign }
 
 fn drawn(campaign: Campaign) -> Text { draw(campaign, campaign.survey()) }
 
+fn ozone_picture(campaign: Campaign) -> Text {
+  svg = drawn(campaign)
+  (_, some(rest)) = svg.cut_text("crispEdges") else panic("there's no picture")
+  rest.cut_text("</g>").0
+}
+
 test "a failure is marked, and isn't on the color scale" {
   var campaign = small_campaign()
   run_to_end(edit campaign, (x, y, _) => if x + y == 0.0 {
@@ -19,6 +25,18 @@ test "a failure is marked, and isn't on the color scale" {
 
   expect drawn(campaign).contains(marker(0.0, 400.0, :failed("")).text())
   expect drawn(campaign).contains(box(0, 398, 100, 2, no_estimate_color).text())
+}
+
+test "a late result is in the ozone picture, whether its retry is out, failed or lost" {
+  var prompt = small_campaign(), late = small_campaign()
+  _ = next_points(edit prompt)
+  answer_waiting(edit prompt, (x, y, _) => :finished(x + y))
+  _ = next_points(edit late)
+  answer_waiting(edit late, (x, y, _) => if x + y == 0.0 { :lost } else { :finished(x + y) })
+  expect next_points(edit late) == [[0, 0, 0]]
+  late.ledger.record(0, :finished(0.0))
+  late.ledger.record(25, each(:waiting, :failed(""), :lost))
+  expect ozone_picture(late) == ozone_picture(prompt)
 }
 
 test "the threshold is drawn where it's crossed" {

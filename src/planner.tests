@@ -65,6 +65,20 @@ test "a retry goes ahead of new points" {
   expect next_points(edit campaign) == [first[1]]
 }
 
+test "a late result chooses splits while its retry is out" {
+  var campaign = small_campaign()
+  _ = next_points(edit campaign)
+  answer_waiting(edit campaign, (x, y, _) => if x == 4.0 and y == 0.0 {
+    :lost
+  } else {
+    :finished(1.0)
+  })
+
+  expect next_points(edit campaign) == [[4, 0, 0]]
+  campaign.ledger.record(5, :finished(50.0))
+  expect Set.of(next_points(edit campaign)).has_all(Set.of([[2, 0, 0], [6, 0, 0]]))
+}
+
 fn ridge(x: F64, y: F64, z: F64) -> F64 {
   80.0 * (-((x - 0.5 * y - 0.2 * z - 3.0) / 9.0).powi(2)).exp()
 }

@@ -38,6 +38,10 @@ spec fn is_awaited(region: Region, samples: Samples) -> Bool {
   any point, outcome in samples { region.contains(point) and outcome is :waiting }
 }
 
+spec fn is_blocked(region: Region, samples: Samples) -> Bool {
+  any point, outcome in samples { region.contains(point) and outcome is :failed(_) | :lost }
+}
+
 pub fn judge(region: Region, samples: Samples, goal: Goal) -> Verdict {
   // A settled region has a result at each of its own points, and at any other that was requested
   // in it or on its border.
@@ -52,9 +56,12 @@ pub fn judge(region: Region, samples: Samples, goal: Goal) -> Verdict {
   }
 
   claim (result.status is :awaiting) == is_awaited(region, samples)
+  claim if result.status is :failed | :lost { is_blocked(region, samples) }
 
   var findings = List<Finding>(), is_awaiting = false, has_failed = false, has_lost = false
   for point, outcome in samples {
+    invariant if has_failed or has_lost { is_blocked(region, samples) }
+
     if not region.contains(point) { continue }
     match outcome {
       :waiting => is_awaiting = true
