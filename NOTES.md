@@ -1,13 +1,7 @@
 # Notes
 
 ## Open questions about the spec
-- **What do a job list and a result file look like?** The spec doesn't say. A list is a CSV file,
-  and a result is one number in a file that the list names. The lab's own script has to go between
-  these and its simulator.
-- **Should a failed simulation be run again?** The spec only retries lost jobs. The same inputs
-  usually fail the same way, so a failure is retried only when someone asks.
-- **Do retries count toward the budget?** They cost the same hours, so they do. A job that's lost
-  after the budget is spent leaves its regions unresolved.
+None.
 
 ## Rules that must always hold
 1. No grid point is requested twice, unless the second job is recorded as a retry of the first.
@@ -28,6 +22,8 @@
 - A result that equals the threshold is above it, and a miss that equals the tolerance is allowed.
 - A region that still misses at the finest step is "too sharp", and is never settled.
 - A failure blocks every region that touches it, but isn't itself a reason to split one.
+- A failure is retried only on request, since the same inputs usually fail the same way.
+- A job that's lost after the budget is spent isn't retried, and leaves its regions unresolved.
 - A point that's been lost is given up once it has had `--attempts` jobs. `--retry-failed` retries
   those too, as far as the batch and the budget have room, and isn't remembered for the next run.
 - A result is accepted however late it is. If a job and its retry both finish, the retry's number is
