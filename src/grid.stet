@@ -36,14 +36,37 @@ pub fn Region.halves(self, axis: AxisIndex) -> (Region, Region) {
   (lower, upper)
 }
 
+pub spec fn Region.is_end(self, axis: AxisIndex, step: Int) -> Bool {
+  step == @low[axis] or step == @high[axis]
+}
+
+pub spec fn Region.is_end_or_middle(self, axis: AxisIndex, step: Int) -> Bool {
+  @is_end(axis, step) or step == @low[axis] + (@high[axis] - @low[axis]) / 2
+}
+
+pub spec fn Region.is_own_point(self, point: Point) -> Bool {
+  @is_end_or_middle(0, point[0])
+    and @is_end_or_middle(1, point[1])
+    and @is_end_or_middle(2, point[2])
+}
+
+pub spec fn Region.is_corner(self, point: Point) -> Bool {
+  @is_end(0, point[0]) and @is_end(1, point[1]) and @is_end(2, point[2])
+}
+
 // The points at which a region is simulated: both ends and the middle of each axis, so 9 or 27.
 pub fn Region.sample_points(self) -> List<Point> {
   claim every point in result { @contains(point) }
+  claim every point: Point { result.has(point) == @is_own_point(point) }
 
   combinations(@ends_and_middle(0), @ends_and_middle(1), @ends_and_middle(2))
 }
 
-pub fn Region.corners(self) -> List<Point> { combinations(@ends(0), @ends(1), @ends(2)) }
+pub fn Region.corners(self) -> List<Point> {
+  claim every point: Point { result.has(point) == @is_corner(point) }
+
+  combinations(@ends(0), @ends(1), @ends(2))
+}
 
 // The smallest box around a point in the region whose corners are all sample points.
 pub fn Region.cell_around(self, point: Point) -> Region {
@@ -79,6 +102,9 @@ fn Region.ends_and_middle(self, axis: AxisIndex) -> List<Step> {
 
 fn combinations(xs: [Step], ys: [Step], zs: [Step]) -> List<Point> {
   claim every point in result { xs.has(point[0]) and ys.has(point[1]) and zs.has(point[2]) }
+  claim every point: Point {
+    if xs.has(point[0]) and ys.has(point[1]) and zs.has(point[2]) { result.has(point) }
+  }
 
   var points = List<Point>()
   for x in xs {
