@@ -97,6 +97,12 @@ pub fn Ledger.issue(edit self, point: Point, batch: Size, now: Moment) {
 pub fn Ledger.record(edit self, position: Size, take outcome: Outcome) {
   require position < @jobs.size
 
+  // That job gets the outcome, and nothing else changes.
+  claim @budget == old @budget and @jobs.size == old @jobs.size
+  claim every at, job in old @jobs {
+    identical(@jobs[at], if at == position { Job { ..job, outcome: old outcome } } else { job })
+  }
+
   @jobs[position].outcome = outcome
 }
 

@@ -92,6 +92,42 @@ test "silent jobs are retried, but failed and unreadable ones aren't" with scena
   })
 }
 
+type Row = Int where 0 <= it < 9
+type FileChange = number(u8) | failure | loss | cut_short | emptied | removed
+type Round = List<(Row, FileChange)> where it.size <= 12
+
+// The budget is spent, so there are only ever these nine jobs.
+test "each job has what its own file last reported" (rounds: [Round; 3]) with scenarios {
+  with_campaign(() => {
+    expect run_command("set c --budget 9").exit_code == 0
+    var expected: List<Text> = List.filled(9, "waiting ")
+    for round in rounds {
+      for row, change in Map.of_pairs(round) {
+        path = result_path(row)
+        write_file(path, match change {
+          :number(ozone) => "{ozone}\n"
+          :failure => "failed\n"
+          :loss => "lost\n"
+          :cut_short => "4"
+          :emptied | :removed => ""
+        })
+
+        if change is :removed { remove_file(path) }
+        match change {
+          :number(ozone) => expected[row] = "finished {ozone}"
+          :failure => expected[row] = "failed "
+          :loss => expected[row] = "lost "
+          :cut_short | :emptied | :removed => {}
+        }
+      }
+
+      is_cut_short = List.filled_by(9, row => read_file(result_path(row))).has("4")
+      expect run_command("next c").exit_code == if is_cut_short { 1 } else { 0 }
+      expect rows_of("c/runs.csv").map(row => "{row[3]} {row[4]}") == expected
+    }
+  })
+}
+
 test "a file that no job list names is reported and ignored" with scenarios {
   with_campaign(() => {
     write_file("c/results/0001.txt", "5\n")

@@ -1,8 +1,8 @@
 // Takes the lab's result files into the ledger, and notices the jobs that never answered.
 import codec
 import sha256
-import ./campaign { Campaign }
-import ./ledger { Outcome, Ozone }
+import ./campaign { Campaign, Policy }
+import ./ledger { Job, Outcome, Ozone }
 
 // A job's number, and a digest of its conditions. The digest keeps a file from another campaign, or
 // from before a backup was restored, from being taken for the result at a different point.
@@ -21,6 +21,10 @@ pub fn file_name(campaign: Campaign, position: Size) -> Text {
 
 // The position of the job whose result belongs in a file of this name.
 pub fn find_job(campaign: Campaign, name: Str) -> Size? {
+  claim if result is some(position) {
+    position < campaign.ledger.jobs.size and name == file_name(campaign, position)
+  }
+
   number = try name.cut('-').0.to_int()
   if not (1 <= number <= campaign.ledger.jobs.size) { return none }
   if file_name(campaign, number - 1) == name { number - 1 } else { none }
@@ -78,9 +82,32 @@ fn updated(recorded: Outcome, reading: Reading, is_overdue: Bool) -> Outcome {
   }
 }
 
+spec fn is_past_deadline(job: Job, policy: Policy, now: Moment) -> Bool {
+  now.micros() >= job.issued_at.micros() + policy.lost_after.micros()
+}
+
 // `readings` has the files that were found, by their jobs' positions. Returns how many jobs
 // changed.
 pub fn take_in(edit campaign: Campaign, readings: Map<Size, Reading>, now: Moment) -> Int {
+  // Only outcomes change.
+  claim identical(campaign, Campaign { ..old campaign, ledger: campaign.ledger })
+  claim campaign.ledger.budget == old campaign.ledger.budget
+  claim campaign.ledger.jobs.size == old campaign.ledger.jobs.size
+  claim every position, job in old campaign.ledger.jobs {
+    identical(Job { ..campaign.ledger.jobs[position], outcome: job.outcome }, job)
+  }
+
+  // A job gets what its own file reports. Otherwise it keeps its outcome, unless it has been silent
+  // until its deadline, and is lost.
+  claim every position, job in old campaign.ledger.jobs {
+    campaign.ledger.jobs[position].outcome == match readings.get(position) {
+      some(:reported(outcome)) => outcome
+      none | some(:nothing)
+        if job.outcome is :waiting and is_past_deadline(job, campaign.policy, now) => :lost
+      else => job.outcome
+    }
+  }
+
   var changed = 0
   for position in 0..campaign.ledger.jobs.size {
     job = campaign.ledger.jobs[position]
