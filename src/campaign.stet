@@ -40,7 +40,7 @@ fn check_budget(space: Space, budget: Size) {
   }
 }
 
-spec fn has_result(jobs: [Job], point: Point) -> Bool {
+pub spec fn has_result(jobs: [Job], point: Point) -> Bool {
   any job in jobs { job.point == point and job.outcome is :finished(_) }
 }
 

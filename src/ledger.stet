@@ -40,6 +40,7 @@ pub type Ledger {
   }
 
   claim every job in @jobs { @latest.has(job.point) }
+  claim every position, job in @jobs { @latest.get(job.point) is some(last) and position <= last }
   claim every point, position in @latest {
     position < @jobs.size and @jobs[position].point == point
   }
@@ -65,9 +66,19 @@ pub fn Ledger.set_budget(edit self, budget: Size) -> Bool {
   true
 }
 
-// A point can be requested if it never has been, or if its latest job is lost or failed. In that
-// case the new job is recorded as a retry of that one.
+// A point can be requested if it never has been, or if its latest job is lost or failed.
+pub spec fn Ledger.can_request(self, point: Point) -> Bool {
+  if @latest.get(point) is some(position) {
+    @jobs[position].outcome is :lost | :failed(_)
+  } else {
+    true
+  }
+}
+
+// If the point has had a job, the new one is recorded as a retry of its latest.
 pub fn Ledger.issue(edit self, point: Point, batch: Size, now: Moment) {
+  claim succeeds == (old @jobs.size < @budget and (old self).can_request(point))
+  claim @budget == old @budget
   claim if fails { identical(self, old self) }
   claim if succeeds {
     @jobs.size == old @jobs.size + 1
@@ -82,6 +93,10 @@ pub fn Ledger.issue(edit self, point: Point, batch: Size, now: Moment) {
   // A job that's still out, or that has finished, is never retried.
   claim if succeeds and @jobs[old @jobs.size].retry_of is some(original) {
     @jobs[original].outcome is :lost | :failed(_)
+  }
+
+  claim every other: Point {
+    if other != point { @can_request(other) == (old self).can_request(other) }
   }
 
   if @jobs.size >= @budget { fail Refusal.over_budget }
@@ -120,6 +135,11 @@ pub fn Ledger.attempts(self, position: Size) -> Int {
 // What's known at each point that has been requested.
 pub type Samples = Map<Point, Outcome>
 
+spec fn shows(samples: Samples, point: Point, latest: Outcome) -> Bool {
+  samples.get(point) is some(shown)
+    and (identical(shown, latest) or (shown is :finished(_) and latest is not :finished(_)))
+}
+
 // A point has the result of its latest job that finished. If none has, it has its latest outcome.
 // These are the numbers to work with. A job may still be out at a point that has one, so whatever
 // says what's resolved needs `progress`.
@@ -136,8 +156,16 @@ pub fn Ledger.samples(self) -> Samples {
     if job.outcome is :finished(_) { result.get(job.point) is some(:finished(_)) }
   }
 
+  // A point has its latest job's outcome, unless that would hide a number. So a retry's number
+  // replaces a late one.
+  claim every point, position in @latest { shows(result, point, @jobs[position].outcome) }
+
   var samples = Map<Point, Outcome>()
-  for job in @jobs {
+  for done, job in @jobs {
+    invariant every point, position in @latest {
+      if position < done { shows(samples, point, @jobs[position].outcome) }
+    }
+
     if job.outcome is :finished(_) or samples.get(job.point) is not some(:finished(_)) {
       samples[job.point] = job.outcome
     }

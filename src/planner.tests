@@ -153,6 +153,22 @@ fn expect_fair_batch(edit campaign: Campaign, retry_failed: Bool) {
   expect points.is_empty() or campaign.ledger.waiting_count() <= campaign.policy.batch_size
   expect not before.any(job => job.outcome is :finished(_) and points.has(job.point))
 
+  // A batch with room to spare leaves out no point that a region lacks, and no retry that's due.
+  if campaign.ledger.waiting_count() < campaign.policy.batch_size
+      and campaign.ledger.budget_left() > 0 {
+    histories = campaign.ledger.jobs.group_by(job => job.point)
+    for region in campaign.mesh.regions {
+      expect region.sample_points().all(point => histories.has(point))
+    }
+
+    for _, jobs in histories {
+      if jobs.all(job => job.outcome is :lost | :failed(_)) {
+        expect not retry_failed
+        expect jobs.last()?.outcome is some(:failed(_)) or jobs.size >= campaign.policy.attempts
+      }
+    }
+  }
+
   // Asking again, with no news, changes nothing.
   mesh = copy campaign.mesh
   expect next_points(edit campaign, retry_failed) == []
