@@ -68,6 +68,21 @@ pub fn Region.corners(self) -> List<Point> {
   combinations(@ends(0), @ends(1), @ends(2))
 }
 
+// Where the line through a point, along an axis, meets the region's faces.
+pub fn Region.ends_of_line(self, point: Point, axis: AxisIndex) -> [Point; 2] {
+  claim result[0][axis] == @low[axis] and result[1][axis] == @high[axis]
+  claim every other in 0..3 {
+    if other != axis {
+      result[0][other] == point[other] and result[1][other] == point[other]
+    }
+  }
+
+  var ends = [point, point]
+  ends[0][axis] = @low[axis]
+  ends[1][axis] = @high[axis]
+  ends
+}
+
 // The smallest box around a point in the region whose corners are all sample points.
 pub fn Region.cell_around(self, point: Point) -> Region {
   require @contains(point)

@@ -101,40 +101,56 @@ fn findings_at(
   samples: Samples,
   goal: Goal,
 ) -> List<Finding> {
-  var findings = List<Finding>()
-  for (axis, around) in comparisons(region, point) {
-    if Patch.of(around, samples) is some(known) {
-      change = (ozone - known.at([F64(point[0]), F64(point[1]), F64(point[2])])).abs()
-      if change > goal.tolerance { findings.push(Finding { axis, cause: :miss, change }) }
-    }
+  // A finer neighbor has points on the border, between this region's own.
+  cell = region.cell_around(point)
+  widest = cell.widest_axis()
+  if cell.width(widest) > 0 {
+    return misses(widest, ozone, interpolate(cell, point, samples), goal)
+      + crossings(widest, ozone, cell.corners(), samples, goal)
+  }
 
-    for corner in around.corners() {
-      if samples.get(corner) is some(:finished(other)) and goal.is_crossed(ozone, other) {
-        findings.push(Finding { axis, cause: :threshold, change: (ozone - other).abs() })
-      }
+  // Each axis is tried alone, because at a saddle their errors would cancel.
+  var findings = List<Finding>()
+  for axis in 0..3 {
+    if region.low[axis] < point[axis] < region.high[axis] {
+      ends = region.ends_of_line(point, axis)
+      findings.append(misses(axis, ozone, halfway_between(ends, samples), goal))
+      findings.append(crossings(axis, ozone, ends, samples, goal))
     }
   }
 
   findings
 }
 
-// The boxes whose corners should predict a point, each with the axis to split if they don't.
-fn comparisons(region: Region, point: Point) -> List<(AxisIndex, Region)> {
-  // A finer neighbor has points on the border, between this region's own.
-  cell = region.cell_around(point)
-  widest = cell.widest_axis()
-  if cell.width(widest) > 0 { return [(widest, cell)] }
+fn halfway_between(ends: [Point; 2], samples: Samples) -> F64? {
+  some(:finished(low)) = samples.get(ends[0]) else return none
+  some(:finished(high)) = samples.get(ends[1]) else return none
+  0.5 * low + 0.5 * high
+}
 
-  // Each axis is tried alone, because at a saddle their errors would cancel.
-  var lines = List<(AxisIndex, Region)>()
-  for axis in 0..3 {
-    if region.low[axis] < point[axis] < region.high[axis] {
-      var line = cell
-      line.low[axis] = region.low[axis]
-      line.high[axis] = region.high[axis]
-      lines.push((axis, line))
+fn interpolate(cell: Region, point: Point, samples: Samples) -> F64? {
+  Patch.of(cell, samples)?.at([F64(point[0]), F64(point[1]), F64(point[2])])
+}
+
+fn misses(axis: AxisIndex, ozone: F64, estimate: F64?, goal: Goal) -> List<Finding> {
+  predicted = estimate else return []
+  change = (ozone - predicted).abs()
+  if change <= goal.tolerance { [] } else { [Finding { axis, cause: :miss, change }] }
+}
+
+fn crossings(
+  axis: AxisIndex,
+  ozone: F64,
+  neighbors: [Point],
+  samples: Samples,
+  goal: Goal,
+) -> List<Finding> {
+  var findings = List<Finding>()
+  for neighbor in neighbors {
+    if samples.get(neighbor) is some(:finished(other)) and goal.is_crossed(ozone, other) {
+      findings.push(Finding { axis, cause: :threshold, change: (ozone - other).abs() })
     }
   }
 
-  lines
+  findings
 }
