@@ -74,6 +74,12 @@ pub fn Campaign.survey(self) -> List<Surveyed> {
     }
   }
 
+  // A region is settled exactly when its results are in, and they meet the campaign's goal.
+  claim every entry in result {
+    (entry.status is :settled)
+      == verdict.is_resolved(entry.region, @ledger.progress(), @policy.goal)
+  }
+
   // A failure or a loss only blocks a region at a point where no job has finished, so a late result
   // isn't thrown away with its retry.
   claim every entry in result {

@@ -87,6 +87,17 @@ pub fn Region.ends_of_line(self, point: Point, axis: AxisIndex) -> [Point; 2] {
 pub fn Region.cell_around(self, point: Point) -> Region {
   require @contains(point)
 
+  claim every axis in 0..3 {
+    (result.low[axis], result.high[axis])
+      == if @is_end_or_middle(axis, point[axis]) {
+        (point[axis], point[axis])
+      } else if point[axis] < @middle(axis) {
+        (@low[axis], @middle(axis))
+      } else {
+        (@middle(axis), @high[axis])
+      }
+  }
+
   var cell = self
   for axis in 0..3 {
     for step in @ends_and_middle(axis) {
@@ -99,6 +110,8 @@ pub fn Region.cell_around(self, point: Point) -> Region {
 }
 
 pub fn Region.widest_axis(self) -> AxisIndex {
+  claim every axis in 0..3 { @high[axis] - @low[axis] <= @high[result] - @low[result] }
+
   var widest: AxisIndex = 0
   for axis in 1..3 {
     if @width(axis) > @width(widest) { widest = axis }

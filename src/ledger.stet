@@ -190,6 +190,11 @@ pub fn Ledger.progress(self) -> Samples {
     if job.outcome is :finished(_) { result.get(job.point) is some(:finished(_) | :waiting) }
   }
 
+  // A retry's number replaces a late one here too.
+  claim every point, position in @latest {
+    result.get(point) is some(:waiting) or shows(result, point, @jobs[position].outcome)
+  }
+
   var progress = @samples()
   for job in @jobs {
     if job.outcome is :waiting { progress[job.point] = :waiting }

@@ -42,7 +42,98 @@ spec fn is_blocked(region: Region, samples: Samples) -> Bool {
   any point, outcome in samples { region.contains(point) and outcome is :failed(_) | :lost }
 }
 
+spec fn Goal.is_within_tolerance(self, ozone: F64, estimate: F64) -> Bool {
+  (ozone - estimate).abs() <= @tolerance
+}
+
+// Two neighbors are on the same side of the threshold, or the region is at its finest that way.
+spec fn is_located(region: Region, axis: AxisIndex, a: F64, b: F64, goal: Goal) -> Bool {
+  if goal.threshold is some(level) and (a < level <= b or b < level <= a) {
+    region.high[axis] - region.low[axis] < 4
+  } else {
+    true
+  }
+}
+
+// The goal is met between a middle result and the two ends of its line.
+spec fn meets_goal_along(
+  region: Region,
+  axis: AxisIndex,
+  point: Point,
+  ozone: Ozone,
+  samples: Samples,
+  goal: Goal,
+) -> Bool {
+  ends = region.ends_of_line(point, axis)
+  samples.get(ends[0]) is some(:finished(low))
+    and samples.get(ends[1]) is some(:finished(high))
+    and goal.is_within_tolerance(ozone, 0.5 * low + 0.5 * high)
+    and is_located(region, axis, ozone, low, goal)
+    and is_located(region, axis, ozone, high, goal)
+}
+
+// The goal is met between a finer neighbor's result and the region's own points around it.
+spec fn meets_goal_around(
+  region: Region,
+  point: Point,
+  ozone: Ozone,
+  samples: Samples,
+  goal: Goal,
+) -> Bool {
+  require region.contains(point)
+
+  cell = region.cell_around(point)
+  interpolate(cell, point, samples) is some(estimate)
+    and goal.is_within_tolerance(ozone, estimate)
+    and every corner: Point {
+      if cell.is_corner(corner) and samples.get(corner) is some(:finished(other)) {
+        is_located(region, cell.widest_axis(), ozone, other, goal)
+      }
+    }
+}
+
+spec fn meets_goal_at(
+  region: Region,
+  point: Point,
+  ozone: Ozone,
+  samples: Samples,
+  goal: Goal,
+) -> Bool {
+  require region.contains(point)
+
+  if not region.is_own_point(point) {
+    return meets_goal_around(region, point, ozone, samples, goal)
+  }
+
+  every axis in 0..3 {
+    region.is_end(axis, point[axis]) or meets_goal_along(region, axis, point, ozone, samples, goal)
+  }
+}
+
+spec fn has_own_results(region: Region, samples: Samples) -> Bool {
+  every point: Point {
+    if region.is_own_point(point) { samples.get(point) is some(:finished(_)) }
+  }
+}
+
+// Every result is in, none misses by more than the tolerance, and no crossing is left to locate.
+pub spec fn is_resolved(region: Region, samples: Samples, goal: Goal) -> Bool {
+  has_own_results(region, samples) and every point, outcome in samples {
+    if region.contains(point) {
+      outcome is :finished(ozone) and meets_goal_at(region, point, ozone, samples, goal)
+    }
+  }
+}
+
+spec fn are_harmless(findings: [Finding], region: Region) -> Bool {
+  every finding in findings {
+    finding.cause is :threshold and not region.can_split(finding.axis)
+  }
+}
+
 pub fn judge(region: Region, samples: Samples, goal: Goal) -> Verdict {
+  claim (result.status is :settled) == is_resolved(region, samples, goal)
+
   // A settled region has a result at each of its own points, and at any other that was requested
   // in it or on its border.
   claim if result.status is :settled {
@@ -61,6 +152,13 @@ pub fn judge(region: Region, samples: Samples, goal: Goal) -> Verdict {
   var findings = List<Finding>(), is_awaiting = false, has_failed = false, has_lost = false
   for point, outcome in samples {
     invariant if has_failed or has_lost { is_blocked(region, samples) }
+    invariant if has_own_results(region, samples) {
+      are_harmless(findings, region) == every seen, known in samples {
+        if not _rest.has(seen) and region.contains(seen) and known is :finished(ozone) {
+          meets_goal_at(region, seen, ozone, samples, goal)
+        }
+      }
+    }
 
     if not region.contains(point) { continue }
     match outcome {
@@ -93,33 +191,146 @@ pub fn judge(region: Region, samples: Samples, goal: Goal) -> Verdict {
   Verdict { status, sharpest }
 }
 
+// The threshold never hides in a large settled region: if it can still be halved along each of its
+// axes, every one of its own results is on the same side as its center's.
+pub proof fn no_crossing_is_hidden(region: Region, samples: Samples, goal: Goal, point: Point) {
+  require is_resolved(region, samples, goal), region.is_own_point(point)
+  require every axis in 0..3 { region.width(axis) == 0 or region.width(axis) >= 4 }
+
+  claim are_on_one_side(
+    point,
+    [region.middle(0), region.middle(1), region.middle(2)],
+    samples,
+    goal,
+  )
+
+  (x, y, z) = (region.middle(0), region.middle(1), region.middle(2))
+  step_to_middle(region, samples, goal, 0, point, [x, point[1], point[2]])
+  step_to_middle(region, samples, goal, 1, [x, point[1], point[2]], [x, y, point[2]])
+  step_to_middle(region, samples, goal, 2, [x, y, point[2]], [x, y, z])
+}
+
+spec fn are_on_one_side(a: Point, b: Point, samples: Samples, goal: Goal) -> Bool {
+  samples.get(a) is some(:finished(first))
+    and samples.get(b) is some(:finished(second))
+    and (goal.threshold is not some(level) or (first < level) == (second < level))
+}
+
+proof fn step_to_middle(
+  region: Region,
+  samples: Samples,
+  goal: Goal,
+  axis: AxisIndex,
+  from: Point,
+  to: Point,
+) {
+  require is_resolved(region, samples, goal), region.is_own_point(from)
+  require region.width(axis) == 0 or region.width(axis) >= 4
+  require every other in 0..3 {
+    to[other] == if other == axis { region.middle(axis) } else { from[other] }
+  }
+
+  claim are_on_one_side(from, to, samples, goal)
+
+  prove region.is_own_point(to) and region.contains(to)
+  prove samples.get(to) is some(:finished(ozone))
+    and meets_goal_at(region, to, ozone, samples, goal)
+
+  ends = region.ends_of_line(to, axis)
+  prove from == to or from == ends[0] or from == ends[1]
+}
+
 // Compares one result with the results around it.
 fn findings_at(
   region: Region,
   point: Point,
-  ozone: F64,
+  ozone: Ozone,
   samples: Samples,
   goal: Goal,
 ) -> List<Finding> {
+  require region.contains(point)
+
+  claim if has_own_results(region, samples) {
+    are_harmless(result, region) == meets_goal_at(region, point, ozone, samples, goal)
+  }
+
   // A finer neighbor has points on the border, between this region's own.
   cell = region.cell_around(point)
-  widest = cell.widest_axis()
-  if cell.width(widest) > 0 {
-    return misses(widest, ozone, interpolate(cell, point, samples), goal)
-      + crossings(widest, ozone, cell.corners(), samples, goal)
-  }
+  prove (cell.low == cell.high) == region.is_own_point(point)
+  if cell.low != cell.high { return findings_around(region, point, ozone, samples, goal) }
 
   // Each axis is tried alone, because at a saddle their errors would cancel.
   var findings = List<Finding>()
   for axis in 0..3 {
+    invariant if has_own_results(region, samples) {
+      are_harmless(findings, region) == every done in 0..axis {
+        region.is_end(done, point[done])
+          or meets_goal_along(region, done, point, ozone, samples, goal)
+      }
+    }
+
     if region.low[axis] < point[axis] < region.high[axis] {
-      ends = region.ends_of_line(point, axis)
-      findings.append(misses(axis, ozone, halfway_between(ends, samples), goal))
-      findings.append(crossings(axis, ozone, ends, samples, goal))
+      findings.append(findings_along(region, axis, point, ozone, samples, goal))
     }
   }
 
   findings
+}
+
+fn findings_along(
+  region: Region,
+  axis: AxisIndex,
+  point: Point,
+  ozone: Ozone,
+  samples: Samples,
+  goal: Goal,
+) -> List<Finding> {
+  claim if has_own_results(region, samples) and region.is_own_point(point) {
+    are_harmless(result, region) == meets_goal_along(region, axis, point, ozone, samples, goal)
+  }
+
+  ends = region.ends_of_line(point, axis)
+  prove if region.is_own_point(point) {
+    region.is_own_point(ends[0]) and region.is_own_point(ends[1])
+  }
+
+  misses(axis, ozone, halfway_between(ends, samples), goal)
+    + crossings(axis, ozone, ends, samples, goal)
+}
+
+fn findings_around(
+  region: Region,
+  point: Point,
+  ozone: Ozone,
+  samples: Samples,
+  goal: Goal,
+) -> List<Finding> {
+  require region.contains(point)
+
+  claim if has_own_results(region, samples) {
+    are_harmless(result, region) == meets_goal_around(region, point, ozone, samples, goal)
+  }
+
+  cell = region.cell_around(point)
+  prove every corner: Point {
+    if cell.is_corner(corner) { region.is_own_point(corner) }
+  }
+
+  widest = cell.widest_axis()
+  estimate = interpolate(cell, point, samples)
+  prove if has_own_results(region, samples) { estimate is not none }
+  missed = misses(widest, ozone, estimate, goal)
+  crossed = crossings(widest, ozone, cell.corners(), samples, goal)
+  prove are_harmless(missed + crossed, region)
+    == (are_harmless(missed, region) and are_harmless(crossed, region))
+  prove if are_harmless(crossed, region) { crossed.is_empty() or not region.can_split(widest) }
+  prove if meets_goal_around(region, point, ozone, samples, goal) and region.can_split(widest) {
+    crossed.is_empty()
+  } by {
+    prove every corner in cell.corners() { cell.is_corner(corner) }
+  }
+
+  missed + crossed
 }
 
 fn halfway_between(ends: [Point; 2], samples: Samples) -> F64? {
@@ -129,10 +340,17 @@ fn halfway_between(ends: [Point; 2], samples: Samples) -> F64? {
 }
 
 fn interpolate(cell: Region, point: Point, samples: Samples) -> F64? {
+  claim (result is not none) == every corner: Point {
+    if cell.is_corner(corner) { samples.get(corner) is some(:finished(_)) }
+  }
+
   Patch.of(cell, samples)?.at([F64(point[0]), F64(point[1]), F64(point[2])])
 }
 
 fn misses(axis: AxisIndex, ozone: F64, estimate: F64?, goal: Goal) -> List<Finding> {
+  claim every finding in result { finding.axis == axis and finding.cause is :miss }
+  claim result.is_empty() == (estimate is not some(value) or goal.is_within_tolerance(ozone, value))
+
   predicted = estimate else return []
   change = (ozone - predicted).abs()
   if change <= goal.tolerance { [] } else { [Finding { axis, cause: :miss, change }] }
@@ -145,6 +363,11 @@ fn crossings(
   samples: Samples,
   goal: Goal,
 ) -> List<Finding> {
+  claim every finding in result { finding.axis == axis and finding.cause is :threshold }
+  claim result.is_empty() == every neighbor in neighbors {
+    if samples.get(neighbor) is some(:finished(other)) { not goal.is_crossed(ozone, other) }
+  }
+
   var findings = List<Finding>()
   for neighbor in neighbors {
     if samples.get(neighbor) is some(:finished(other)) and goal.is_crossed(ozone, other) {
