@@ -18,7 +18,16 @@ pub data Policy {
 
 pub data Campaign { space: Space, policy: Policy, mesh: Mesh, ledger: Ledger }
 
+// No part of the map is missing.
+pub spec fn Campaign.is_whole(self) -> Bool {
+  every point: Point {
+    if @space.bounds().contains(point) { grid.covers(@mesh.regions, point) }
+  }
+}
+
 pub fn Campaign.new(take space: Space, policy: Policy, budget: Size) -> Campaign {
+  claim if succeeds { result.is_whole() }
+
   check_budget(space, budget)
   mesh = Mesh(space.coarse_regions())
   Campaign { space, policy, mesh, ledger: Ledger(budget) }
@@ -48,6 +57,8 @@ pub data Surveyed { region: Region, status: Status }
 
 // Everything that's reported about regions comes from here.
 pub fn Campaign.survey(self) -> List<Surveyed> {
+  proved require @is_whole()
+
   claim result.size == @mesh.regions.size
   claim every position, entry in result { entry.region == @mesh.regions[position] }
 

@@ -38,6 +38,8 @@ pub fn lock(dir: Path) -> io.Lock {
 }
 
 pub fn load(dir: Path) -> Campaign {
+  claim if succeeds { result.is_whole() }
+
   expect_campaign(dir)
   contents = io.read(record_path(dir))
   saved.decode(contents) catch e { fail error.other("{record_path(dir)} is damaged: {e}") }
@@ -73,6 +75,8 @@ fn draft_path(dir: Path, batch: Size) -> Path { "{dir}/.{list_name(batch)}" }
 // `hand_out_lists`. So no job is handed out unrecorded, a list that a crash held back goes out on
 // the next run, and a list that the lab has moved away is never written again.
 pub fn commit(dir: Path, campaign: Campaign, has_new_batch: Bool) {
+  proved require campaign.is_whole()
+
   // A run that was killed may have moved a list into jobs/, and not synced that.
   io.make_folders("{dir}/jobs")
   io.sync("{dir}/jobs")

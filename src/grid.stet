@@ -144,16 +144,60 @@ fn combinations(xs: [Step], ys: [Step], zs: [Step]) -> List<Point> {
   points
 }
 
+pub spec fn covers(regions: [Region], point: Point) -> Bool {
+  any region in regions { region.contains(point) }
+}
+
+pub spec fn is_on_grid(point: Point, axis_count: Int, count: Int, width: Int) -> Bool {
+  count > 0
+    and width > 0
+    and point[0] <= count * width
+    and point[1] <= count * width
+    and point[2] <= if axis_count == 3 { count * width } else { 0 }
+}
+
 // The regions that a campaign begins with: `count` along each axis, each `width` steps wide.
 pub fn coarse_regions(axis_count: Int, count: Int, width: Int) -> List<Region> {
   require 2 <= axis_count <= 3
 
+  claim every point: Point {
+    if is_on_grid(point, axis_count, count, width) { covers(result, point) }
+  }
+
   var starts = List<Step>()
-  for index in 0..count { starts.push(index * width) }
+  for index in 0..count {
+    invariant starts.size == index and every at, start in starts { start == at * width }
+
+    starts.push(index * width)
+  }
+
   third_starts = if axis_count == 3 { starts[..] } else { starts.first_items(1) }
   third_width = if axis_count == 3 { width } else { 0 }
-  combinations(starts, starts, third_starts)
-    .map(low => Region { low, high: [low[0] + width, low[1] + width, low[2] + third_width] })
+  lows = combinations(starts, starts, third_starts)
+  regions =
+    lows.map(low => Region { low, high: [low[0] + width, low[1] + width, low[2] + third_width] })
+  prove every point: Point {
+    if is_on_grid(point, axis_count, count, width) { covers(regions, point) }
+  } by {
+    x = index_of_span(point[0], count, width)
+    y = index_of_span(point[1], count, width)
+    z = if axis_count == 3 { index_of_span(point[2], count, width) } else { 0 }
+    low: Point = [starts[x], starts[y], third_starts[z]]
+    prove lows.has(low)
+    prove lows.find(low) is some(at) and regions[at].contains(point)
+  }
+
+  regions
+}
+
+// Which of `count` spans, each `width` steps wide, a step lies in.
+spec fn index_of_span(step: Step, count: Int, width: Int) -> Int {
+  require count > 0, width > 0
+
+  claim 0 <= result < count and result * width <= step
+  claim if step <= count * width { step <= result * width + width }
+
+  min(step / width, count - 1)
 }
 
 // The halving of the region at this position in a mesh.
@@ -178,6 +222,11 @@ pub fn Mesh.split(edit self, split: Split) {
       @regions.any(region => region.contains(point))
     }
   }
+
+  // The region is replaced by its halves, and the split is recorded so that it can be saved.
+  claim @splits == old @splits + [split]
+  claim (old @regions)[split.region].halves(split.axis) is (lower, upper)
+    and @regions == (old @regions).with_item_at(split.region, lower) + [upper]
 
   (lower, upper) = @regions[split.region].halves(split.axis)
   @regions[split.region] = lower

@@ -29,6 +29,8 @@ pub fn issue_batch(edit campaign: Campaign, now: Moment, retry_failed: Bool = fa
     identical(campaign.ledger.jobs[position], job)
   }
 
+  claim if (old campaign).is_whole() { campaign.is_whole() }
+
   // No job is spent on a point that has a number.
   claim every position, job in campaign.ledger.jobs {
     if position >= old campaign.ledger.jobs.size {
@@ -113,6 +115,7 @@ fn consider(edit candidates: Heap<Candidate>, campaign: Campaign, samples: Sampl
 // the budget couldn't finish.
 fn refine(edit campaign: Campaign, samples: Samples, room: Int, edit wanted: Set<Point>) {
   claim identical(campaign, Campaign { ..old campaign, mesh: campaign.mesh })
+  claim if (old campaign).is_whole() { campaign.is_whole() }
   claim every point in wanted { (old wanted).has(point) or is_gap(samples, point) }
 
   var candidates = Heap<Candidate>()

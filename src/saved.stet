@@ -34,6 +34,8 @@ pub fn encode(campaign: Campaign) -> Text {
 }
 
 pub fn decode(contents: [u8]) -> Campaign {
+  claim if succeeds { result.is_whole() }
+
   saved = json.decode_saved<SavedCampaign>(contents)
   conditions = Space(saved.axes, saved.coarse_points, saved.depth)
   var campaign = Campaign(conditions, saved.policy, saved.budget)

@@ -81,6 +81,8 @@ pub type Space {
   pub readonly depth: Int,
   pub readonly steps: Step,
 } where 2 <= axes.size <= 3
+  // The coarse regions divide each axis evenly.
+  claim @coarse_points >= 3 and @steps > 0 and @steps % ((@coarse_points - 1) / 2) == 0
 
 pub fn Space.new(take axes: List<Axis>, coarse_points: Int, depth: Int) -> Space {
   if not (2 <= axes.size <= 3) { fail error.other("a campaign needs two or three axes") }
@@ -107,6 +109,10 @@ fn count_steps(coarse_points: Int, depth: Int) -> Step? {
 pub fn Space.coarse_size(self) -> Int? { @coarse_points.checked_pow(@axes.size) }
 
 pub fn Space.coarse_regions(self) -> List<Region> {
+  claim every point: Point {
+    if @bounds().contains(point) { grid.covers(result, point) }
+  }
+
   count = (@coarse_points - 1) / 2
   grid.coarse_regions(@axes.size, count, @steps / count)
 }

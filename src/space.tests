@@ -52,3 +52,23 @@ test "an axis without an end is refused" {
   endless = Axis { name: "a", low: 0.0, high: F64.infinity(), is_log: false }
   expect Space([endless, parse_axis("b=0:1")], 3, 0) fails error.Error { .. }
 }
+
+// The verdict takes a region that can't be halved to have its points one step apart.
+test "a coarse region can be halved `depth` times, which leaves its points one step apart" {
+  space = space_of(["a=0:1", "b=0:1"], each(3, 5, 7, 11), each(0..5))
+  axis: grid.AxisIndex = each(0, 1)
+  var regions = space.coarse_regions()
+  for _ in 0..space.depth {
+    expect regions.all(region => region.can_split(axis))
+    regions =
+      regions.map(region => region.halves(axis).0) + regions.map(region => region.halves(axis).1)
+  }
+
+  expect regions.all(region => region.width(axis) == 2 and space.bounds().contains(region.high))
+}
+
+test "the map reaches the high end of each of its axes" {
+  expect space_of(["a=0:1", "b=0:1"]).bounds() == Region { low: [0, 0, 0], high: [16, 16, 0] }
+  expect space_of(["a=0:1", "b=0:1", "c=0:1"]).bounds()
+    == Region { low: [0, 0, 0], high: [16, 16, 16] }
+}
