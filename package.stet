@@ -3,3 +3,4 @@ stet 55 sha384:26ddffcae810c9e652173bd82c143449b901fbec22662ef3d37be99e9c436ea6b
 // The program can only reach the campaign's folder.
 limits src/main.stet
   may edit args
+  only src/folder may use files

@@ -52,6 +52,14 @@ data Changes {
 Options is cli.Cli { command as "COMMAND" }
 Init is cli.Cli { axes as "--axis AXIS" }
 
+// The record is only replaced by a command that locked it and then loaded it, so two runs can't
+// both build on the same one.
+claim before folder.commit(_, _, _) { folder.lock returned _ and folder.load returned _ }
+claim before folder.lock(_) { folder.load never called }
+
+// No job list goes out until the record has been saved.
+claim before folder.hand_out_lists(_, _) { folder.commit returned _ }
+
 const exit_unreadable_results: u8 = 1
 const exit_stopped: u8 = 2
 
@@ -90,6 +98,8 @@ fn next(dir: Path, options: Next) -> u8 {
 
 // This needs no lock, since the record is one file that's replaced whole.
 fn status(dir: Path) -> u8 {
+  claim never uses files except [files.read]
+
   var campaign = folder.load(dir)
   now = Clock.now()
   arrivals = folder.read_arrivals(dir, campaign)

@@ -161,6 +161,19 @@ test "a crash or a failing disk hands out a job list exactly once" with scenario
   })
 }
 
+// With their files gone, these results can't be read again to make up for a lost record.
+test "a crash or a failing disk loses no result that only the record holds" with scenarios {
+  command = each("next c", "set c --tolerance 2")
+  with_campaign(() => {
+    answer_first_batch(curved[..3])
+    expect run_command("next c").stdout.starts_with("Updated 3 jobs, and issued 0.\n")
+    answer_first_batch(curved)
+    for row in 0..3 { remove_file(result_path(row)) }
+    expect run_command("status c").stdout.contains("(9 finished, 0 waiting")
+    check_all_or_nothing(command, reads: ["status c"], ignored_files: ["c/campaign.json"])
+  })
+}
+
 test "status counts new results, and saves nothing" with scenarios {
   with_campaign(() => {
     answer_first_batch(curved)

@@ -1,6 +1,7 @@
 import ./lab { answer_waiting, next_points, run_to_end, small_campaign }
 import ./ledger { Outcome }
 import ./patch { Patch }
+import ./saved
 import ./verdict { Status }
 
 fn statuses(campaign: Campaign) -> Set<Status> { Set.of(campaign.survey().map(it => it.status)) }
@@ -134,6 +135,9 @@ test "whatever happens, the rules hold" (events: List<Event>, is_3d: Bool, spare
       :set_tolerance(tolerance) => campaign.policy.goal.tolerance = tolerance
     }
   }
+
+  // Loading refuses what breaks a rule, but never a campaign that could really come about.
+  expect saved.decode(saved.encode(campaign)) == campaign
 
   jobs = campaign.ledger.jobs
   expect jobs.size <= campaign.ledger.budget
