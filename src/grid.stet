@@ -148,6 +148,7 @@ pub spec fn covers(regions: [Region], point: Point) -> Bool {
   any region in regions { region.contains(point) }
 }
 
+// The point is within `count` regions of the origin along each axis that the campaign has.
 pub spec fn is_on_grid(point: Point, axis_count: Int, count: Int, width: Int) -> Bool {
   count > 0
     and width > 0
@@ -184,7 +185,6 @@ pub fn coarse_regions(axis_count: Int, count: Int, width: Int) -> List<Region> {
     z = if axis_count == 3 { index_of_span(point[2], count, width) } else { 0 }
     low: Point = [starts[x], starts[y], third_starts[z]]
     prove lows.has(low)
-    prove lows.find(low) is some(at) and regions[at].contains(point)
   }
 
   regions

@@ -95,6 +95,7 @@ pub fn Ledger.issue(edit self, point: Point, batch: Size, now: Moment) {
     @jobs[original].outcome is :lost | :failed(_)
   }
 
+  // Issuing one job of a batch doesn't get in the way of the rest.
   claim every other: Point {
     if other != point { @can_request(other) == (old self).can_request(other) }
   }
@@ -135,6 +136,7 @@ pub fn Ledger.attempts(self, position: Size) -> Int {
 // What's known at each point that has been requested.
 pub type Samples = Map<Point, Outcome>
 
+// The point has this outcome, or else a number where this outcome has none.
 spec fn shows(samples: Samples, point: Point, latest: Outcome) -> Bool {
   samples.get(point) is some(shown)
     and (identical(shown, latest) or (shown is :finished(_) and latest is not :finished(_)))

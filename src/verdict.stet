@@ -171,6 +171,17 @@ pub fn judge(region: Region, samples: Samples, goal: Goal) -> Verdict {
 
   sharpest: Finding? =
     findings.filter(finding => region.can_split(finding.axis)).max_by(finding => finding.change)
+
+  // A resolved region gives no reason for any other status.
+  prove if is_resolved(region, samples, goal) {
+    are_harmless(findings, region) and sharpest is none
+  }
+
+  // That includes a point that's missing.
+  prove if has_own_results(region, samples) {
+    every point in region.sample_points() { samples.has(point) }
+  }
+
   status: Status = if is_awaiting {
     :awaiting
   } else if sharpest is some(finding) {
@@ -186,6 +197,11 @@ pub fn judge(region: Region, samples: Samples, goal: Goal) -> Verdict {
   } else {
     // Any crossing that's left has been located to within the finest step.
     :settled
+  }
+
+  // The other way around, the loop's invariant needs these of a settled region.
+  prove if status is :settled {
+    has_own_results(region, samples) and are_harmless(findings, region)
   }
 
   Verdict { status, sharpest }
@@ -256,7 +272,6 @@ fn findings_at(
 
   // A finer neighbor has points on the border, between this region's own.
   cell = region.cell_around(point)
-  prove (cell.low == cell.high) == region.is_own_point(point)
   if cell.low != cell.high { return findings_around(region, point, ozone, samples, goal) }
 
   // Each axis is tried alone, because at a saddle their errors would cancel.
