@@ -136,6 +136,15 @@ pub fn Ledger.attempts(self, position: Size) -> Int {
 // What's known at each point that has been requested.
 pub type Samples = Map<Point, Outcome>
 
+// This job finished, and no later one for its point did.
+spec fn is_last_result(jobs: [Job], position: Int) -> Bool {
+  jobs.get(position) is some(job)
+    and job.outcome is :finished(_)
+    and every later in position + 1..jobs.size {
+      jobs[later].point != job.point or jobs[later].outcome is not :finished(_)
+    }
+}
+
 // The point has this outcome, or else a number where this outcome has none.
 spec fn shows(samples: Samples, point: Point, latest: Outcome) -> Bool {
   samples.get(point) is some(shown)
@@ -158,12 +167,22 @@ pub fn Ledger.samples(self) -> Samples {
     if job.outcome is :finished(_) { result.get(job.point) is some(:finished(_)) }
   }
 
-  // A point has its latest job's outcome, unless that would hide a number. So a retry's number
-  // replaces a late one.
+  // A retry's number replaces a late one, however many jobs the point has had.
+  claim every position, job in @jobs {
+    if is_last_result(@jobs, position) { shows(result, job.point, job.outcome) }
+  }
+
+  // A point has its latest job's outcome, unless that would hide a number.
   claim every point, position in @latest { shows(result, point, @jobs[position].outcome) }
 
   var samples = Map<Point, Outcome>()
   for done, job in @jobs {
+    invariant every position in 0..done {
+      if is_last_result(@jobs, position) {
+        shows(samples, @jobs[position].point, @jobs[position].outcome)
+      }
+    }
+
     invariant every point, position in @latest {
       if position < done { shows(samples, point, @jobs[position].outcome) }
     }
@@ -192,7 +211,11 @@ pub fn Ledger.progress(self) -> Samples {
     if job.outcome is :finished(_) { result.get(job.point) is some(:finished(_) | :waiting) }
   }
 
-  // A retry's number replaces a late one here too.
+  // Every other point is as it is in the samples.
+  claim every point, outcome in result {
+    outcome is :waiting or (@samples().get(point) is some(sample) and identical(outcome, sample))
+  }
+
   claim every point, position in @latest {
     result.get(point) is some(:waiting) or shows(result, point, @jobs[position].outcome)
   }

@@ -39,3 +39,15 @@ test "a late result counts, unless the retry finishes too" {
   ledger.record(1, :finished(41.0))
   expect ledger.samples().get(here) == some(:finished(41.0))
 }
+
+test "of two late results, the later job's counts" {
+  var ledger = Ledger(10)
+  for position in 0..3 {
+    ledger.request(here)
+    ledger.record(position, :lost)
+  }
+
+  ledger.record(1, :finished(41.0))
+  ledger.record(0, :finished(40.0))
+  expect ledger.samples().get(here) == some(:finished(41.0))
+}
