@@ -92,6 +92,18 @@ test "silent jobs are retried, but failed and unreadable ones aren't" with scena
   })
 }
 
+test "a job whose file can't be opened is reported, and isn't called lost" with scenarios {
+  with_campaign(() => {
+    answer_first_batch(List.filled(8, "5\n"))
+    write_file("{result_path(8)}/output", "5\n")  // This makes a folder where the file should be.
+    move_clock(49h)
+    outcome = run_command("next c")
+    expect outcome.exit_code == 1
+    expect outcome.stderr.starts_with("nextruns: can't use results/0009-")
+    expect outcome.stdout.contains("(8 finished, 1 waiting, 0 failed, 0 lost)")
+  })
+}
+
 type Row = Int where 0 <= it < 9
 type FileChange = number(u8) | failure | loss | cut_short | emptied | removed
 type Round = List<(Row, FileChange)> where it.size <= 12

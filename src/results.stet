@@ -35,6 +35,9 @@ pub type Reading = nothing | reported(Outcome) | unreadable(Text)
 
 // A result is one line: a number, `failed` with an optional reason, or `lost`.
 pub fn parse(contents: [u8]) -> Reading {
+  // A file that may be cut short reports nothing, and no file can put a job back to waiting.
+  claim if result is :reported(outcome) { contents.ends_with("\n") and outcome is not :waiting }
+
   line = contents.trim().utf8_lossy()
   if line.is_empty() { return :nothing }
 
