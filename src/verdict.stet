@@ -125,6 +125,7 @@ pub spec fn is_resolved(region: Region, samples: Samples, goal: Goal) -> Bool {
   }
 }
 
+// Each is a crossing that's been located, so none keeps the region from settling.
 spec fn are_harmless(findings: [Finding], region: Region) -> Bool {
   every finding in findings {
     finding.cause is :threshold and not region.can_split(finding.axis)
@@ -151,6 +152,8 @@ pub fn judge(region: Region, samples: Samples, goal: Goal) -> Verdict {
 
   var findings = List<Finding>(), is_awaiting = false, has_failed = false, has_lost = false
   for point, outcome in samples {
+    // The prover can find this one, but slowly.
+    invariant if is_awaiting { is_awaited(region, samples) }
     invariant if has_failed or has_lost { is_blocked(region, samples) }
     invariant if has_own_results(region, samples) {
       are_harmless(findings, region) == every seen, known in samples {
@@ -177,7 +180,10 @@ pub fn judge(region: Region, samples: Samples, goal: Goal) -> Verdict {
     are_harmless(findings, region) and sharpest is none
   }
 
-  // That includes a point that's missing.
+  // That includes a job that hasn't given a number.
+  prove if is_resolved(region, samples, goal) { not (is_awaiting or has_failed or has_lost) }
+
+  // It also includes a point that's missing.
   prove if has_own_results(region, samples) {
     every point in region.sample_points() { samples.has(point) }
   }
