@@ -11,6 +11,8 @@ None.
 5. No part of the map goes missing: every point is in some region.
 6. A crash, or two runs at once, never loses a recorded result or hands out a job list twice.
 7. A result that came late is never thrown away because its retry failed or was lost.
+8. No region is called settled with a miss over the tolerance, or a crossing left to locate.
+9. A result file's outcome goes to its own job, and changes no other.
 
 ## Other rules that a user would notice
 - A batch holds retries first, then points that regions still lack, and then new splits.
