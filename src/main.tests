@@ -1,7 +1,7 @@
 // These tests run the real main on a simulated machine.
 import server/scenarios {
-  CommandResult, check_all_or_nothing, check_concurrent, move_clock, read_file, remove_file,
-  run_command, write_file,
+  CommandResult, check_all_or_nothing, check_concurrent, main_host, move_clock, read_file,
+  remove_file, run_command, write_file,
 }
 
 const init_command =
@@ -183,6 +183,27 @@ test "a crash or a failing disk loses no result that only the record holds" with
     for row in 0..3 { remove_file(result_path(row)) }
     expect run_command("status c").stdout.contains("(9 finished, 0 waiting")
     check_all_or_nothing(command, reads: ["status c"], ignored_files: ["c/campaign.json"])
+  })
+}
+
+test "a list that an error held back has its full time from when it goes out" with scenarios {
+  with_campaign(() => {
+    answer_first_batch(curved)
+    main_host().edit_disk(disk => { disk.denied = ["c/map.svg"] })
+    for _ in 0..2 {
+      expect run_command("next c").exit_code == 2
+      expect read_file("c/jobs/batch-0002.csv") is none
+      move_clock(49h)
+    }
+
+    main_host().edit_disk(disk => { disk.denied = [] })
+    expect run_command("status c").stdout.contains("(9 finished, 6 waiting, 0 failed, 0 lost)")
+    expect run_command("next c").stdout
+      .starts_with("Updated 0 jobs, and issued 0.\nNew job list: c/jobs/batch-0002.csv\nMap:")
+    move_clock(47h)
+    expect run_command("next c").stdout.starts_with("Updated 0 jobs, and issued 0.\nMap:")
+    move_clock(2h)
+    expect run_command("next c").stdout.starts_with("Updated 6 jobs, and issued 5.\n")
   })
 }
 
