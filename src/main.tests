@@ -207,6 +207,40 @@ test "a list that an error held back has its full time from when it goes out" wi
   })
 }
 
+// A lab that never answers. It knows how long it has had each job since the coarse grid.
+data SilentLab { ages: Map<Text, Duration> = Map() }
+
+fn SilentLab.collect_lists(edit self) {
+  for batch in 2..=9 {
+    path = "c/jobs/batch-000{batch}.csv"
+    if read_file(path) is none { continue }
+    for row in rows_of(path) { _ = @ages.get_or_insert(row[0], 0s) }
+  }
+}
+
+fn SilentLab.wait(edit self, time: Duration) {
+  move_clock(time)
+  for job in @ages.keys() { @ages[job] += time }
+}
+
+test "whatever fails, a job is lost just when the lab has had it for 48 hours" with scenarios {
+  is_retry = each(false, true)
+  pause = each(30h, 49h)
+  with_campaign(() => {
+    var lab = SilentLab {}
+    answer_first_batch(if is_retry { List.filled(9, "lost\n") } else { curved })
+    _ = simulate(() => run_command("next c"))
+    lab.collect_lists()
+    for time in [pause, 30h, 19h] {
+      lab.wait(time)
+      expect run_command("next c").exit_code == 0
+      lab.collect_lists()
+      expect rows_of("c/runs.csv")[9..].map(row => "{row[0]} {row[3]}")
+        == lab.ages.map((job, age) => "{job} {if age < 48h { "waiting" } else { "lost" }}")
+    }
+  })
+}
+
 test "status counts new results, and saves nothing" with scenarios {
   with_campaign(() => {
     answer_first_batch(curved)
