@@ -13,6 +13,7 @@ None.
 7. A result that came late is never thrown away because its retry failed or was lost.
 8. No region is called settled with a miss over the tolerance, or a crossing left to locate.
 9. A result file's outcome goes to its own job, and changes no other.
+10. A silent job isn't called lost until the lab has had its list for the whole of `--lost-after`.
 
 ## Other rules that a user would notice
 - A batch holds retries first, then points that regions still lack, and then new splits.
@@ -25,6 +26,8 @@ None.
 - A region that still misses at the finest step is "too sharp", and is never settled.
 - A failure blocks every region that touches it, but isn't itself a reason to split one.
 - A failure is retried only on request, since the same inputs usually fail the same way.
+- If `next` stops after it has recorded a batch, the next `next` hands out the list, and that's when
+  its jobs were issued. Until then they count as waiting.
 - A job that's lost after the budget is spent isn't retried, and leaves its regions unresolved.
 - A point that's been lost is given up once it has had `--attempts` jobs. `--retry-failed` retries
   those too, as far as the batch and the budget have room, and isn't remembered for the next run.

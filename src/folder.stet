@@ -94,15 +94,23 @@ pub fn commit(dir: Path, campaign: Campaign, has_new_batch: Bool) {
   io.save(map_path(dir), map.draw(campaign, survey))
 }
 
+// The batches that are recorded, but whose lists haven't gone out.
+pub fn held_batches(dir: Path, campaign: Campaign) -> List<Size> {
+  var held = List<Size>()
+  for batch in 1..=campaign.ledger.batch_count() {
+    if io.exists(draft_path(dir, batch)) { held.push(batch) }
+  }
+
+  held
+}
+
 // Call this after `commit`. It returns the lists that it moved into jobs/.
 pub fn hand_out_lists(dir: Path, campaign: Campaign) -> List<Path> {
   var handed_out = List<Path>()
-  for batch in 1..=campaign.ledger.batch_count() {
-    if io.exists(draft_path(dir, batch)) {
-      list: Path = "{dir}/jobs/{list_name(batch)}"
-      io.rename(draft_path(dir, batch), list)
-      handed_out.push(list)
-    }
+  for batch in held_batches(dir, campaign) {
+    list: Path = "{dir}/jobs/{list_name(batch)}"
+    io.rename(draft_path(dir, batch), list)
+    handed_out.push(list)
   }
 
   handed_out

@@ -122,6 +122,18 @@ pub fn Ledger.record(edit self, position: Size, take outcome: Outcome) {
   @jobs[position].outcome = outcome
 }
 
+pub fn Ledger.set_issue_time(edit self, batch: Size, issued_at: Moment) {
+  // That batch's jobs get the time, and nothing else changes.
+  claim @budget == old @budget and @jobs.size == old @jobs.size
+  claim every at, job in old @jobs {
+    identical(@jobs[at], if job.batch == batch { Job { ..job, issued_at } } else { job })
+  }
+
+  for position in 0..@jobs.size {
+    if @jobs[position].batch == batch { @jobs[position].issued_at = issued_at }
+  }
+}
+
 // How many jobs have been issued for this job's point, up to and including it.
 pub fn Ledger.attempts(self, position: Size) -> Int {
   var count = 1, at = position

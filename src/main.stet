@@ -77,14 +77,23 @@ fn init(dir: Path, options: Init) -> u8 {
   0
 }
 
+// Brings the jobs up to date. Returns what's in results/, and how many outcomes changed.
+fn catch_up(dir: Path, edit campaign: Campaign, now: Moment) -> (Arrivals, Int) {
+  // A job's time doesn't begin to run out until the lab has its list.
+  for batch in folder.held_batches(dir, campaign) { campaign.ledger.set_issue_time(batch, now) }
+
+  arrivals = folder.read_arrivals(dir, campaign)
+  updated = results.take_in(edit campaign, arrivals.readings, now)
+  (arrivals, updated)
+}
+
 fn next(dir: Path, options: Next) -> u8 {
   _lock = folder.lock(dir)
   var campaign = folder.load(dir)
 
   // The time is read first, so that a job isn't overdue just because the files were slow to read.
   now = Clock.now()
-  arrivals = folder.read_arrivals(dir, campaign)
-  updated = results.take_in(edit campaign, arrivals.readings, now)
+  (arrivals, updated) = catch_up(dir, edit campaign, now)
   issued = planner.issue_batch(edit campaign, now, options.retry_failed)
   folder.commit(dir, campaign, has_new_batch: issued > 0)
   lists = folder.hand_out_lists(dir, campaign)
@@ -102,8 +111,7 @@ fn status(dir: Path) -> u8 {
 
   var campaign = folder.load(dir)
   now = Clock.now()
-  arrivals = folder.read_arrivals(dir, campaign)
-  _ = results.take_in(edit campaign, arrivals.readings, now)
+  (arrivals, _) = catch_up(dir, edit campaign, now)
   Console.print(summary.describe_settings(campaign))
   Console.print(summary.describe(campaign, campaign.survey(), now))
   warn_about(arrivals, campaign)
