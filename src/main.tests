@@ -241,6 +241,19 @@ test "whatever fails, a job is lost just when the lab has had it for 48 hours" w
   })
 }
 
+// The sync that fails is the one after the draft has moved into jobs/, and the power is then cut.
+test "a power cut doesn't bring back a list that the lab has taken" with scenarios {
+  with_campaign(() => {
+    answer_first_batch(curved)
+    fault = "error(Disk.sync_yielding, 15, failed(other))"
+    expect simulate(replay: fault, () => run_command("next c")).stderr.contains(".batch-0002.csv")
+    was_taken = read_file("c/jobs/batch-0002.csv") is not none
+    if was_taken { remove_file("c/jobs/batch-0002.csv") }
+    expect run_command("next c").exit_code == 0
+    expect (read_file("c/jobs/batch-0002.csv") is none) == was_taken
+  })
+}
+
 test "status counts new results, and saves nothing" with scenarios {
   with_campaign(() => {
     answer_first_batch(curved)
