@@ -210,11 +210,17 @@ test "a list that an error held back has its full time from when it goes out" wi
 // A lab that never answers. It knows how long it has had each job since the coarse grid.
 data SilentLab { ages: Map<Text, Duration> = Map() }
 
+// Takes the lists away, and fails the test if it has been given one of their jobs before.
 fn SilentLab.collect_lists(edit self) {
   for batch in 2..=9 {
     path = "c/jobs/batch-000{batch}.csv"
     if read_file(path) is none { continue }
-    for row in rows_of(path) { _ = @ages.get_or_insert(row[0], 0s) }
+    for row in rows_of(path) {
+      expect not @ages.has(row[0])
+      @ages[row[0]] = 0s
+    }
+
+    remove_file(path)
   }
 }
 
@@ -238,6 +244,20 @@ test "whatever fails, a job is lost just when the lab has had it for 48 hours" w
       expect rows_of("c/runs.csv")[9..].map(row => "{row[0]} {row[3]}")
         == lab.ages.map((job, age) => "{job} {if age < 48h { "waiting" } else { "lost" }}")
     }
+  })
+}
+
+test "whatever fails, a lab that takes its lists away gets each job once" with scenarios {
+  // A power cut may come after a second command, which may have synced some of the first's work.
+  second = each("status c", "set c --tolerance 2")
+  with_campaign(() => {
+    var lab = SilentLab {}
+    answer_first_batch(curved)
+    _ = simulate(() => (run_command("next c"), run_command(second)))
+    lab.collect_lists()
+    expect run_command("next c").exit_code == 0
+    lab.collect_lists()
+    expect lab.ages.size == 6 and lab.ages.keys() == rows_of("c/runs.csv")[9..].map(row => row[0])
   })
 }
 
