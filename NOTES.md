@@ -27,7 +27,8 @@ None.
 - A failure blocks every region that touches it, but isn't itself a reason to split one.
 - A failure is retried only on request, since the same inputs usually fail the same way.
 - If `next` stops after it has recorded a batch, the next `next` hands out the list, and that's when
-  its jobs were issued. Until then they count as waiting.
+  its jobs were issued. Until then they count as waiting, and the list is a hidden file in the
+  campaign's folder or in jobs/.
 - A job that's lost after the budget is spent isn't retried, and leaves its regions unresolved.
 - A point that's been lost is given up once it has had `--attempts` jobs. `--retry-failed` retries
   those too, as far as the batch and the budget have room, and isn't remembered for the next run.

@@ -71,6 +71,10 @@ fn list_name(batch: Size) -> Text { "batch-{batch.zero_pad(4)}.csv" }
 
 fn draft_path(dir: Path, batch: Size) -> Path { "{dir}/.{list_name(batch)}" }
 
+// After a power cut, a file that moved between folders can be in both. So a draft enters jobs/
+// under this hidden name, and only gets its own once it's gone from the old folder for good.
+fn staged_path(dir: Path, batch: Size) -> Path { "{dir}/jobs/.{list_name(batch)}.staged" }
+
 // A new batch's list is drafted before the record is saved, and moved into jobs/ after, by
 // `hand_out_lists`. So no job is handed out unrecorded, a list that a crash held back goes out on
 // the next run, and a list that the lab has moved away is never written again.
@@ -98,7 +102,7 @@ pub fn commit(dir: Path, campaign: Campaign, has_new_batch: Bool) {
 pub fn held_batches(dir: Path, campaign: Campaign) -> List<Size> {
   var held = List<Size>()
   for batch in 1..=campaign.ledger.batch_count() {
-    if io.exists(draft_path(dir, batch)) { held.push(batch) }
+    if io.exists(draft_path(dir, batch)) or io.exists(staged_path(dir, batch)) { held.push(batch) }
   }
 
   held
@@ -108,8 +112,14 @@ pub fn held_batches(dir: Path, campaign: Campaign) -> List<Size> {
 pub fn hand_out_lists(dir: Path, campaign: Campaign) -> List<Path> {
   var handed_out = List<Path>()
   for batch in held_batches(dir, campaign) {
+    (draft, staged) = (draft_path(dir, batch), staged_path(dir, batch))
+    if io.exists(draft) {
+      io.rename(draft, staged)
+      io.remove(draft)  // A rename does nothing if a power cut left one file with both names.
+    }
+
     list: Path = "{dir}/jobs/{list_name(batch)}"
-    io.rename(draft_path(dir, batch), list)
+    io.rename(staged, list)
     handed_out.push(list)
   }
 

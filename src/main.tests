@@ -230,6 +230,7 @@ fn SilentLab.wait(edit self, time: Duration) {
 }
 
 test "whatever fails, a job is lost just when the lab has had it for 48 hours" with scenarios {
+  set_time_limit(120s)
   is_retry = each(false, true)
   pause = each(30h, 49h)
   with_campaign(() => {

@@ -15,6 +15,14 @@ test "$(cat out? | grep -c 'New job list')" = 1
 test "$(ls c/jobs)" = batch-0001.csv
 test "$(wc -l < c/jobs/batch-0001.csv)" -eq 26
 
+# A power cut has left a held list under two names, as one file. It goes out once.
+mv c/jobs/batch-0001.csv c/.batch-0001.csv
+ln c/.batch-0001.csv c/jobs/.batch-0001.csv.staged
+"$PROGRAM" next c > /dev/null
+rm c/jobs/batch-0001.csv
+"$PROGRAM" next c > /dev/null
+test -z "$(ls -A c/jobs)"
+
 # A folder of results that has gone missing stops the run, and no job is called lost.
 rmdir c/results
 cp c/campaign.json before.json
