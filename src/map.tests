@@ -56,6 +56,16 @@ test "an unresolved region between two levels is drawn over the settled ones" {
     .ends_with("awaiting results: 0, 0, 4 to 16, 16, 6</title></rect>\n")
 }
 
+fn campaign_over(axes: [Text]) -> Campaign {
+  conditions = Space(axes.map(text => space.parse_axis(text)), 5, 2)
+  Campaign(conditions, small_campaign().policy, 125)
+}
+
+test "a narrow axis has labels that tell its levels apart" {
+  svg = drawn(campaign_over(["kelvin=298.1:298.2", "voc=0:80", "ch4=1.8001:1.8005"]))
+  expect svg.contains(each(">298.125<", ">298.15<", "at ch4 = 1.8002<", "ch4 1.80015 to 1.80025<"))
+}
+
 test "any results can be drawn" {
   (low, high) = each((0.0, 0.0), (0.0, 5e-324), (F64.min_value(), F64.max_value()))
   var campaign = small_campaign(budget: 25, threshold: 0.0)
