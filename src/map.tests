@@ -66,6 +66,52 @@ test "a narrow axis has labels that tell its levels apart" {
   expect svg.contains(each(">298.125<", ">298.15<", "at ch4 = 1.8002<", "ch4 1.80015 to 1.80025<"))
 }
 
+// The numbers that a reader sees in some SVG, in order.
+fn numbers_shown(svg: Str) -> List<F64> {
+  texts = svg.split_text("</text>").map(part => "{part.cut_last('>').1 else ""}")
+  texts.flat_map(text => text.words().filter_map(word => word.to_float()))
+}
+
+type Exponent = Int where -12 <= it <= 12
+type Narrowness = Int where -3 <= it <= 7
+
+test "each number on the map says where it is in its range" (
+  digits: u16,
+  exponent: Exponent,
+  narrowness: Narrowness,
+  is_log: Bool,
+  is_negative: Bool,
+) {
+  size = (F64(digits) + 1.0) / 7.0 * F64(10).pow(F64(exponent))
+  low = if is_negative and not is_log { -size } else { size }
+  high = low + size / F64(10).pow(F64(narrowness))
+  range = "{low}:{high}{if is_log { ":log" } else { "" }}"
+  svg = drawn(campaign_over(["x={range}", "y={range}", "z={range}"]))
+
+  // Each row has its level and its ticks on the left, and its slab and its ticks on the right.
+  ticks = List.filled_by(10, index => F64(index / 2) / 4.0)
+  var places = List<F64>()
+  for level in [0.0, 0.25, 0.5, 0.75, 1.0] {
+    places += [level] + ticks + [max(level - 0.125, 0.0), min(level + 0.125, 1.0)] + ticks
+  }
+
+  shown = numbers_shown(svg.cut_text("bold").1 else panic("there's no panel"))
+  expect shown.size == places.size
+  for index, value in shown {
+    place = if is_log {
+      (value / low).ln() / (high / low).ln()
+    } else {
+      (value - low) / (high - low)
+    }
+
+    expect (place - places[index]).abs() < 0.005
+  }
+
+  legend = moved(0, 0, ozone_legend(Scale { low, high }, small_campaign().policy.goal))
+  thirds = numbers_shown(legend.text()).map(value => 3.0 * (value - low) / (high - low))
+  expect thirds.map(third => third.round_to(1)) == [0.0, 1.0, 2.0, 3.0]
+}
+
 test "any results can be drawn" {
   (low, high) = each((0.0, 0.0), (0.0, 5e-324), (F64.min_value(), F64.max_value()))
   var campaign = small_campaign(budget: 25, threshold: 0.0)
