@@ -20,6 +20,9 @@ const legend_y = 100
 const first_row_y = 250
 const row_height = 490
 
+// Rounding may move a label's number by this part of its range, which is less than a pixel.
+const label_slack = 0.001
+
 const ink = "#222222"
 const no_estimate_color = "#e4e4e4"
 const threshold_color = "#ff3b30"
@@ -104,10 +107,11 @@ fn ozone_legend(scale: Scale?, goal: Goal) -> List<Html> {
   var parts: List<Html> = [box(0, 54, 14, 14, no_estimate_color), label(20, 66, "no estimate")]
   if scale is some(range) {
     for band, color in band_colors { parts.push(box(band * 33, 0, 33, 18, color)) }
+    slack = range.high * label_slack - range.low * label_slack
     for third in 0..=3 {
       fraction = F64(third) / 3.0
       value = range.low * (1.0 - fraction) + range.high * fraction
-      parts.push(label(third * 132, 34, short_number(value), "middle"))
+      parts.push(label(third * 132, 34, short_number(value, slack), "middle"))
     }
   }
 
@@ -134,7 +138,7 @@ fn ozone_panel(campaign: Campaign, samples: Samples, layer: Layer, scale: Scale?
   }
 
   at = if campaign.space.axes.get(2) is some(axis) {
-    " at {axis.name} = {short_number(axis.value_at(F64(layer.level) / F64(campaign.space.steps)))}"
+    " at {axis.name} = {axis_number(axis, F64(layer.level) / F64(campaign.space.steps))}"
   } else {
     ""
   }
@@ -235,9 +239,9 @@ fn status_panel(
   }
 
   within = if space.axes.get(2) is some(axis) {
-    from = axis.value_at(max(layer.from / F64(space.steps), 0.0))
-    to = axis.value_at(min(layer.to / F64(space.steps), 1.0))
-    " at {axis.name} {short_number(from)} to {short_number(to)}"
+    from = axis_number(axis, max(layer.from / F64(space.steps), 0.0))
+    to = axis_number(axis, min(layer.to / F64(space.steps), 1.0))
+    " at {axis.name} {from} to {to}"
   } else {
     ""
   }
@@ -272,9 +276,9 @@ fn frame(space: Space, title: Str) -> List<Html> {
     fraction = F64(quarter) / 4.0
     offset = quarter * panel / 4
     parts.push(box(offset, panel, 1, 7, ink))
-    parts.push(label(offset, panel + 22, short_number(across.value_at(fraction)), "middle"))
+    parts.push(label(offset, panel + 22, axis_number(across, fraction), "middle"))
     parts.push(box(-7, panel - offset, 7, 1, ink))
-    parts.push(label(-10, panel - offset + 5, short_number(up.value_at(fraction)), "end"))
+    parts.push(label(-10, panel - offset + 5, axis_number(up, fraction), "end"))
   }
 
   parts
@@ -284,7 +288,22 @@ fn axis_title(axis: Axis) -> Text {
   if axis.is_log { "{axis.name} (log scale)" } else { axis.name }
 }
 
-fn short_number(value: F64) -> Text { printf.format_double(value, 'g', 4) }
+// The value that's this fraction of the way along the axis.
+fn axis_number(axis: Axis, fraction: F64) -> Text {
+  nearby = if fraction < 0.5 { fraction + label_slack } else { fraction - label_slack }
+  value = axis.value_at(fraction)
+  short_number(value, (axis.value_at(nearby) - value).abs())
+}
+
+// It has four digits, or as many more as it takes to be within `slack`, up to a job list's twelve.
+fn short_number(value: F64, slack: F64) -> Text {
+  for digits in 4..12 {
+    text = printf.format_double(value, 'g', digits)
+    if text.to_float() is some(shown) and (shown - value).abs() <= slack { return text }
+  }
+
+  printf.format_double(value, 'g', 12)
+}
 
 fn box(x: Int, y: Int, width: Int, height: Int, color: Str) -> Html {
   "<rect x='{x}' y='{y}' width='{width}' height='{height}' fill='{color}'/>\n"
