@@ -24,6 +24,12 @@ test "a number reads back, and no part of it reads as a number" (ozone: Ozone) {
   for size in 0..whole.size { expect parse(whole[..size]) is :nothing | :unreadable(_) }
 }
 
+test "a failure is a failure, whatever follows the word" (reason: List<u8>, ozone: Ozone) {
+  word = each("failed", "FAILED", " Failed")
+  expect parse(concat([word, reason, each("\n", " {ozone}\n", "\n{ozone}\n")]))
+    is :reported(:failed(_))
+}
+
 test "no file makes the parser panic" (start: Bool, contents: List<u8>) {
   _ = parse(concat([if start { "failed" } else { "" }, contents, "\n"]))
 }

@@ -1,5 +1,18 @@
 import ./lab { answer_waiting, next_points, small_campaign }
 import ./ledger { Outcome }
+import ./tables
+
+const golden_record: [u8] = embed "golden/campaign.json"
+const golden_runs: [u8] = embed "golden/runs.csv"
+const golden_regions: [u8] = embed "golden/regions.csv"
+
+// A campaign outlasts a build. Its record knows a region only by its position, and its jobs' names
+// are worked out again on each run, so a round trip wouldn't notice if either changed.
+test "a record from an earlier build has the same jobs and regions" {
+  campaign = decode(golden_record)
+  expect tables.runs(campaign) == golden_runs.utf8_lossy()
+  expect tables.regions(campaign, campaign.survey()) == golden_regions.utf8_lossy()
+}
 
 // It has splits, a retry whose original has since finished, and every outcome.
 fn busy_campaign() -> Campaign {
