@@ -16,6 +16,9 @@ pub fn map_path(dir: Path) -> Path { "{dir}/map.svg" }
 fn lock_path(dir: Path) -> Path { "{dir}/.lock" }
 
 pub fn create(dir: Path, campaign: Campaign) {
+  // It takes no lock, so it mustn't replace a record.
+  claim never uses files except [files.read, io.make_folders, io.open_to_write, io.save_new]
+
   if io.exists(record_path(dir)) { fail error.other("{dir} already has a campaign") }
   io.make_folders("{dir}/jobs")
   io.make_folders("{dir}/results")
@@ -33,6 +36,8 @@ fn expect_campaign(dir: Path) {
 
 // Hold this from `load` until after `commit`.
 pub fn lock(dir: Path) -> io.Lock {
+  claim never uses files except [files.read, io.lock]
+
   expect_campaign(dir)
   io.lock(lock_path(dir))
 }
@@ -80,6 +85,9 @@ fn staged_path(dir: Path, batch: Size) -> Path { "{dir}/jobs/.{list_name(batch)}
 // the next run, and a list that the lab has moved away is never written again.
 pub fn commit(dir: Path, campaign: Campaign, has_new_batch: Bool) {
   proved require campaign.is_whole()
+
+  // A failed save stops the command, so no list goes out unrecorded.
+  claim if succeeds { io.save never failed }
 
   // A run that was killed may have moved a list into jobs/, and not synced that.
   io.make_folders("{dir}/jobs")

@@ -60,6 +60,15 @@ claim before folder.lock(_) { folder.load never called }
 // No job list goes out until the record has been saved.
 claim before folder.hand_out_lists(_, _) { folder.commit returned _ }
 
+// There's no way around those rules, since nothing else changes a file.
+claim never uses files except [
+  files.read,
+  folder.create,
+  folder.lock,
+  folder.commit,
+  folder.hand_out_lists,
+]
+
 const exit_unreadable_results: u8 = 1
 const exit_stopped: u8 = 2
 
