@@ -1,7 +1,19 @@
 # Notes
 
 ## Open questions about the spec
-None.
+- **Should `init` refuse a folder that has old results?** If campaign.json is deleted and the campaign
+  is started again with the same axes, the old files in results/ count as the new jobs' results. That
+  recovers a lost record, but if the model has changed, regions can be settled on the old numbers
+  while the new jobs run. The alternative is to refuse until results/ is empty.
+- **Should a restored backup be noticed?** An older campaign.json doesn't know of the lists that went
+  out since, so their jobs are handed out again, and only the second ones count toward the budget.
+  The alternative is a second record of the last list, and a refusal to go on from before it.
+- **Should `status` say that a list is held back?** After a `next` that stopped with an error, it may
+  count jobs as waiting that the lab hasn't been given. The alternative is a line that says to run
+  `next` now.
+- **Should a failure be fenced in?** One that keeps failing blocks each region that touches it, which
+  at the center of the default grid can be the whole map. The alternative is to spend jobs on halving
+  those regions until the blocked part is small.
 
 ## Rules that must always hold
 1. No grid point is requested twice, unless the second job is recorded as a retry of the first.
@@ -39,8 +51,8 @@ None.
   results, even if an earlier job has given the point a number. Meanwhile that number counts for
   interpolation, the ozone picture and the choice of splits.
 - Rewriting a result file corrects the record. Removing or emptying it changes nothing.
-- A job whose file can't be used is reported on every run, and isn't called lost until the file is
-  removed or says `lost`.
+- A job whose file can't be used is reported on every run, and keeps its outcome. If it's waiting,
+  it isn't called lost until the file is removed, is emptied or says `lost`.
 - A result may be negative, and may have Fortran's `D` exponent. Lines after `failed` are ignored.
 - A job's name is its number and a digest of its conditions. Any other file in results/ is ignored,
   with a warning unless it's hidden.
