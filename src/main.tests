@@ -409,3 +409,20 @@ test "a retry's number replaces a late result, even after the retry was lost" wi
       """
   })
 }
+
+test "a restored backup doesn't hand out a list again" with scenarios {
+  with_campaign(() => {
+    backup = text_of("c/campaign.json")
+    answer_first_batch(curved)
+    expect run_command("next c").stdout.contains("New job list: c/jobs/batch-0002.csv")
+    remove_file("c/jobs/batch-0002.csv")
+    runs = text_of("c/runs.csv")
+
+    write_file("c/campaign.json", backup)
+    outcome = run_command("next c")
+    expect read_file("c/jobs/batch-0002.csv") is none
+    expect outcome.exit_code == 0 and outcome.stderr == "nextruns: took back 6 jobs from runs.csv\n"
+    expect outcome.stdout.starts_with("Updated 0 jobs, and issued 0.\n")
+    expect text_of("c/runs.csv") == runs
+  })
+}
