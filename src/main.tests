@@ -426,3 +426,83 @@ test "a restored backup doesn't hand out a list again" with scenarios {
     expect text_of("c/runs.csv") == runs
   })
 }
+
+// A lab that keeps its own books: the row of each job that it was given, and what it answered.
+data AuditedLab { jobs: List<List<Text>> = [], answers: Map<Text, Text> = Map(), lists: Int = 0 }
+
+// Takes the lists away, and fails the test on a repeat that isn't a recorded retry.
+fn AuditedLab.collect_lists(edit self) {
+  for batch in 1..=@lists + 1 {
+    path = "c/jobs/batch-{batch.zero_pad(4)}.csv"
+    if read_file(path) is none { continue }
+    expect batch > @lists
+    for row in rows_of(path) {
+      earlier = @jobs.filter(job => job[1..3] == row[1..3]).map(job => job[0])
+      expect row[4] == (earlier.last() else "")
+      expect row[0].starts_with("{(@jobs.size + 1).zero_pad(4)}-")
+      @jobs.push(row)
+    }
+
+    remove_file(path)
+    @lists = batch
+  }
+}
+
+// Answers most of the jobs that are out, with results rough enough to call for more.
+fn AuditedLab.answer(edit self, seed: Int) {
+  for position, job in @jobs {
+    if @answers.has(job[0]) { continue }
+    answer = match (seed + position) % 8 {
+      0 => continue
+      1 => "lost"
+      2 => "failed: \"stiff\", at step {position}"
+      else => "{F64((seed + position * position) % 31) / 3.0}"
+    }
+
+    write_file("c/{job[3]}", "{answer}\n")
+    @answers[job[0]] = answer
+  }
+}
+
+// The campaign counts just the jobs that the lab was given, and has only numbers that it reported.
+fn AuditedLab.audit(self) {
+  expect @jobs.size <= 40
+  expect run_command("status c").stdout.contains("Jobs: {@jobs.size} issued")
+  runs = rows_of("c/runs.csv")
+  expect runs.map(run => (run[0], run[1], run[2], run[7]))
+    == @jobs.map(job => (job[0], job[1], job[2], job[4]))
+  for run in runs {
+    expect run[4] == if run[3] == "finished" { @answers[run[0]] } else { "" }
+  }
+}
+
+table Visit | arguments: Str {
+  next      | "next c"
+  retry     | "next c --retry-failed"
+  set       | "set c --budget 40"
+}
+
+data Day { seed: u8, restores: u8?, visit: Visit, clears_results: Bool }
+
+test "whichever backups are restored, no job is forgotten" (days: [Day; 6]) with scenarios {
+  set_time_limit(120s)
+  scenarios.run(main, autostart: false, () => {
+    expect run_command(init_command).exit_code == 0
+    var lab = AuditedLab {}, backups = List<Text>()
+    for day in days {
+      backups.push(text_of("c/campaign.json"))
+      lab.answer(day.seed)
+      move_clock(25h)
+      if day.restores is some(choice) {
+        write_file("c/campaign.json", backups[choice % backups.size])
+      }
+
+      expect run_command(day.visit.arguments).exit_code == 0
+      lab.collect_lists()
+      lab.audit()
+      for job in lab.jobs {
+        if day.clears_results { write_file("c/{job[3]}", "") }
+      }
+    }
+  })
+}
