@@ -128,3 +128,29 @@ pub fn Space.conditions(self, point: Point) -> List<Text> {
     printf.format_double(value, 'g', written_digits)
   })
 }
+
+// The point whose conditions are written exactly so, if the grid has one.
+pub fn Space.find_point(self, conditions: [Text]) -> Point? {
+  if conditions.size != @axes.size { return none }
+
+  var point: Point = [0, 0, 0]
+  for index, axis in @axes {
+    point[index] = axis.nearest_step(try conditions[index].to_float(), @steps)
+  }
+
+  if @conditions(point) == conditions { point } else { none }
+}
+
+fn Axis.nearest_step(self, value: F64, steps: Step) -> Step {
+  var low: Step = 0, high = steps
+  while low < high {
+    middle = (low + high) / 2
+    if value < @value_at((F64(middle) + 0.5) / F64(steps)) {
+      high = middle
+    } else {
+      low = middle + 1
+    }
+  }
+
+  low
+}

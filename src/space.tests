@@ -72,3 +72,29 @@ test "the map reaches the high end of each of its axes" {
   expect space_of(["a=0:1", "b=0:1", "c=0:1"]).bounds()
     == Region { low: [0, 0, 0], high: [16, 16, 16] }
 }
+
+test "a point is found again from its written conditions" (
+  low: F64,
+  high: F64,
+  is_log: Bool,
+  depth: u8,
+  position: u32,
+) {
+  axes: List<Axis> = [
+    parse_axis("a=-1:1"),
+    parse_axis("b=1:9:log"),
+    Axis { name: "c", low, high, is_log },
+  ]
+  space = Space(axes, 7, Int(depth) % 30) catch _ { return }
+  step = Int(position) % (space.steps + 1)
+  point: Point = [step, space.steps - step, step]
+  expect space.find_point(space.conditions(point)) == point
+}
+
+test "conditions that no job could have name no point" {
+  space = space_of(["a=0:16", "b=1:100:log"])
+  expect space.find_point(["3", "10"]) == some([3, 8, 0])
+  expect space.find_point([each("3.5", "-1", "17", "3.0", "", "x"), "10"]) is none
+  expect space.find_point(["3", each("0", "3.162")]) is none
+  expect space.find_point(["3"]) is none
+}
