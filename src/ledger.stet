@@ -110,6 +110,23 @@ pub fn Ledger.issue(edit self, point: Point, batch: Size, now: Moment) {
   @jobs.push(Job { point, batch, issued_at: now, retry_of, outcome: :waiting })
 }
 
+// Adds a job that was issued before, as it now stands. Returns false, and changes nothing, if it
+// couldn't have come next.
+pub fn Ledger.take_back(edit self, take job: Job) -> Bool {
+  if @jobs.size >= @budget or job.retry_of != @latest.get(job.point) { return false }
+  if job.batch == 0 or not (0 <= job.batch - @batch_count() <= 1) { return false }
+
+  // A job that was retried may have finished since, but can't have gone back to waiting.
+  if job.retry_of is some(original)
+      and (@jobs[original].outcome is :waiting or @jobs[original].batch == job.batch) {
+    return false
+  }
+
+  @latest[job.point] = @jobs.size
+  @jobs.push(job)
+  true
+}
+
 pub fn Ledger.record(edit self, position: Size, take outcome: Outcome) {
   require position < @jobs.size
 

@@ -26,26 +26,30 @@ pub fn job_list(campaign: Campaign, batch: Size) -> Text {
   writer.take_text()
 }
 
-// Every job so far. The ozone cell is empty unless the job finished.
+// Every job so far. This is read back after a backup is restored, perhaps by a later build.
 pub fn runs(campaign: Campaign) -> Text {
   var writer = csv.Writer.for_programs(',', line_ending: :lf)
-  writer.write_row(
-    ["job"] + axis_names(campaign) + ["status", "ozone", "batch", "issued_at", "retry_of", "note"]
-  )
-
-  for position, job in campaign.ledger.jobs {
-    writer.write_cell(results.job_name(campaign, position))
-    for value in campaign.space.conditions(job.point) { writer.write_cell(value) }
-    writer.write_cell(job.outcome.word())
-    writer.write_cell(if job.outcome is :finished(ozone) { "{ozone}" } else { "" })
-    writer.write_cell("{job.batch}")
-    writer.write_cell("{job.issued_at}")
-    writer.write_cell(retried_job(campaign, job))
-    writer.write_cell(if job.outcome is :failed(reason) { reason } else { "" })
-    writer.end_row()
-  }
-
+  writer.write_row(runs_header(campaign))
+  for position in 0..campaign.ledger.jobs.size { writer.write_row(runs_row(campaign, position)) }
   writer.take_text()
+}
+
+pub fn runs_header(campaign: Campaign) -> List<Text> {
+  ["job"] + axis_names(campaign) + ["status", "ozone", "batch", "issued_at", "retry_of", "note"]
+}
+
+// The ozone cell is empty unless the job finished.
+pub fn runs_row(campaign: Campaign, position: Size) -> List<Text> {
+  job = campaign.ledger.jobs[position]
+  var cells: List<Text> = [results.job_name(campaign, position)]
+  cells.append(campaign.space.conditions(job.point))
+  cells.push(job.outcome.word())
+  cells.push(if job.outcome is :finished(ozone) { "{ozone}" } else { "" })
+  cells.push("{job.batch}")
+  cells.push("{job.issued_at}")
+  cells.push(retried_job(campaign, job))
+  cells.push(if job.outcome is :failed(reason) { reason } else { "" })
+  cells
 }
 
 // Every region's status and bounds, with the unresolved ones first.

@@ -1,0 +1,103 @@
+// Takes back the jobs that runs.csv lists and the record lacks, as it does when it's a backup.
+import csv
+import time
+import ./campaign { Campaign }
+import ./ledger { Job, Ledger, Outcome, Ozone }
+import ./results
+import ./tables
+
+// A row that's damaged has no cells.
+pub data Row { line: Size, cells: List<Text> }
+
+// The rows of runs.csv. Damaged ones count too, since each may have been a job.
+pub data Runs { header: List<Text> = [], rows: List<Row> = [] }
+
+pub fn parse(contents: [u8]) -> Runs {
+  // What follows the last newline may have been cut short.
+  var is_intact = contents.split('\n').map(line => line.utf8() is not none)
+  is_intact[is_intact.size - 1] = false
+
+  text = contents.utf8_lossy()
+  var reader = csv.reader(text, ','), rows = List<Row>()
+  {
+    while reader.next() {
+      cells: List<Text> = if is_intact[reader.line - 1] { reader.row } else { [] }
+      rows.push(Row { line: reader.line, cells })
+    }
+  } catch _ {
+    // There's no telling where a row ends from here on, so each line counts as one.
+    for line in text.lines()[reader.line - 1..] {
+      for piece in line.split('\r') {
+        if not piece.is_empty() { rows.push(Row { line: reader.line, cells: [] }) }
+      }
+    }
+  }
+
+  // A job's name begins with a digit, so a missing header doesn't hide a job.
+  if rows.is_empty() or rows[0].cells.first()?.get(0) is some('0'..='9') { return Runs { rows } }
+  header = rows.remove(0).cells
+  Runs { header, rows }
+}
+
+pub table Flaw | description: Str {
+  unreadable   | "can't be read exactly"
+  impossible   | "couldn't have followed from the record"
+}
+
+pub data BadLine { line: Size, flaw: Flaw }
+
+// If `runs` lists more jobs than the campaign has, they replace its own. Returns how many it
+// lacked.
+pub fn take_back(edit campaign: Campaign, runs: Runs) -> Int {
+  lacked = runs.rows.size - campaign.ledger.jobs.size
+  if lacked <= 0 { return 0 }
+  if runs.header != tables.runs_header(campaign) { fail BadLine { line: 1, flaw: :unreadable } }
+
+  var restored = Campaign {
+    ..campaign,
+    ledger: Ledger(max(campaign.ledger.budget, runs.rows.size)),
+  }
+
+  for position, row in runs.rows {
+    line = row.line
+    job = read_job(restored, row.cells) else fail BadLine { line, flaw: :unreadable }
+    if not agrees_with(campaign.ledger, position, job) or not restored.ledger.take_back(job) {
+      fail BadLine { line, flaw: :impossible }
+    }
+
+    // This checks the names, and that reading rounded nothing and left nothing out.
+    if tables.runs_row(restored, position) != row.cells { fail BadLine { line, flaw: :unreadable } }
+  }
+
+  campaign.ledger = restored.ledger
+  lacked
+}
+
+// A recorded job can since have had a new outcome, or a new time if its list was held back. A batch
+// is recorded whole, so any other job is in a later one.
+fn agrees_with(record: Ledger, position: Size, job: Job) -> Bool {
+  known = record.jobs.get(position) else return job.batch > record.batch_count()
+  job.point == known.point and job.batch == known.batch and job.retry_of == known.retry_of
+}
+
+// The campaign has the jobs of the rows above this one.
+fn read_job(campaign: Campaign, cells: [Text]) -> Job? {
+  [_, .., status, ozone, batch, issued_at, retry_of, note] = cells else return none
+  Job {
+    point: try campaign.space.find_point(cells[1..cells.size - 6]),
+    batch: try Size.of(try batch.to_int()),
+    issued_at: try time.parse(issued_at),
+    retry_of: results.find_job(campaign, "{retry_of}.txt"),
+    outcome: try read_outcome(status, ozone, note),
+  }
+}
+
+fn read_outcome(status: Str, ozone: Str, note: Str) -> Outcome? {
+  match status {
+    "waiting" => :waiting
+    "finished" => :finished(try Ozone.of(try ozone.to_float()))
+    "failed" => :failed(note)
+    "lost" => :lost
+    else => none
+  }
+}

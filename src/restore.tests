@@ -1,0 +1,120 @@
+import ./lab { answer_waiting, next_points, small_campaign }
+import ./saved
+
+const golden_record: [u8] = embed "golden/campaign.json"
+const golden_runs: [u8] = embed "golden/runs.csv"
+
+test "an earlier build's runs.csv brings back all of its jobs" {
+  original = saved.decode(golden_record)
+  var campaign = Campaign(original.space, original.policy, original.ledger.budget)
+  expect take_back(edit campaign, parse(golden_runs)) == 5
+  expect campaign.ledger == original.ledger
+}
+
+// Its 9 jobs are waiting, and its budget is spent.
+fn backup() -> Campaign {
+  var campaign = small_campaign(budget: 9, threshold: 0.5, coarse_points: 3)
+  _ = next_points(edit campaign)
+  campaign
+}
+
+// The backup's campaign with 16 jobs. The 10th retries the first, which has since finished.
+fn latest() -> Campaign {
+  var campaign = backup()
+  campaign.set_budget(20)
+  campaign.policy.attempts = 7
+  campaign.ledger.set_issue_time(1, Moment.epoch() + 1us)
+  answer_waiting(edit campaign, (x, _, _) => :finished(x / 3.0))
+  campaign.ledger.record(0, :lost)
+  campaign.ledger.record(4, :failed("failed: \"stiff\", no step"))
+  expect next_points(edit campaign).size == 7
+  campaign.ledger.record(0, :finished(0.1))
+  campaign
+}
+
+test "jobs come back as they were, to the backup's settings" (outcome: Outcome) {
+  var campaign = backup(), original = latest()
+  original.ledger.record(12, outcome)
+  expect take_back(edit campaign, parse(tables.runs(original))) == 7
+  original.set_budget(16)
+  expect campaign == Campaign { ..backup(), ledger: original.ledger }
+}
+
+test "a byte-order mark, CR LF and blank lines change no job" {
+  text = tables.runs(latest())
+  expect parse("\u{feff}{text.replace("\n", "\r\n")}\r\n") == parse(text)
+}
+
+fn edited(line: Int, before: Str, after: Str) -> Runs {
+  var lines = tables.runs(latest()).lines().map(text => "{text}\n")
+  expect lines[line - 1].contains(before)
+  lines[line - 1] = lines[line - 1].replace(before, after)
+  parse(lines.join(""))
+}
+
+fn refusal(runs: Runs, take campaign: Campaign) -> BadLine? {
+  _ = take_back(edit campaign, runs) catch bad { return bad }
+  none
+}
+
+test "a line that can't be read exactly is refused, but only if it's needed" {
+  (line, before, after) = each(
+    (1, "x,y", "y,x"),
+    (1, "job,x,y,status,ozone,batch,issued_at,retry_of,note\n", ""),
+    (2, "0001-", "0002-"),
+    (2, "0001-", "0001-f"),
+    (2, ",0,0,", ",0,0.5,"),
+    (2, ",0,0,", ",0,"),
+    (2, "finished", "done"),
+    (2, "finished", "failed"),
+    (2, ",0.1,", ",,"),
+    (2, ",0.1,", ",inf,"),
+    (2, ",0.1,", ",1e-999,"),
+    (2, ",\n", ",a note\n"),
+    (2, ",\n", ",\"\n"),
+    (2, ",\n", ",\r"),
+    (2, "1Z", "11Z"),
+    (17, ",2,1970", ",-2,1970"),
+    (17, "\n", ""),
+  )
+
+  runs = edited(line, before, after)
+  expect refusal(runs, backup()) == BadLine { line, flaw: :unreadable }
+  expect runs.rows.size == 16
+  expect refusal(runs, latest()) is none
+}
+
+test "a job that couldn't have followed from the record is refused" {
+  (line, before, after, bad_line) = each(
+    (3, ",0,8,", ",0,7,", 3),
+    (10, ",1,1970", ",2,1970", 10),
+    (11, ",2,1970", ",1,1970", 11),
+    (11, ",2,1970", ",3,1970", 11),
+    (11, "Z,0001-", "Z,0002-", 11),
+    (2, "finished,0.1", "waiting,", 11),
+    (12, ",4,0,", ",8,0,", 12),
+    (12, ",2,1970", ",3,1970", 13),
+  )
+
+  expect refusal(edited(line, before, after), backup())
+    == BadLine { line: bad_line, flaw: :impossible }
+}
+
+test "a damaged byte is refused at its line, or read as it stands" (position: u16, byte: u8) {
+  var campaign = backup(), contents = tables.runs(latest()).into_bytes()
+  index = Int(position) % contents.size
+  contents[index] = byte
+  line = contents[..index].split('\n').count()
+  _ = take_back(edit campaign, parse(contents)) catch bad {
+    expect bad.line == line and campaign == backup()
+    return
+  }
+
+  expect contents.utf8() is not none
+  expect parse(tables.runs(campaign)) == parse(contents)
+}
+
+test "a note that isn't UTF-8 is refused" {
+  contents = tables.runs(latest()).bytes.replace("stiff", [0xff])
+  expect refusal(parse(contents), backup()) == BadLine { line: 6, flaw: :unreadable }
+}
