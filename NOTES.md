@@ -5,9 +5,12 @@
   is started again with the same axes, the old files in results/ count as the new jobs' results. That
   recovers a lost record, but if the model has changed, regions can be settled on the old numbers
   while the new jobs run. The alternative is to refuse until results/ is empty.
-- **Should a restored backup be noticed?** An older campaign.json doesn't know of the lists that went
-  out since, so their jobs are handed out again, and only the second ones count toward the budget.
-  The alternative is a second record of the last list, and a refusal to go on from before it.
+- **Should a runs.csv with just as many jobs as a restored backup be read too?** It's rewritten, so
+  results that came after the backup are forgotten if their files are gone, and a list that was held
+  back at the backup gets its earlier time. Those jobs may then be called lost, and retried.
+- **Should runs.csv be able to put a recorded job back to waiting?** It can, since restoring two
+  backups in turn can lead there, and a refusal would cost the later jobs. The alternative is to say
+  that it couldn't have followed from the record.
 - **Should `status` say that a list is held back?** After a `next` that stopped with an error, it may
   count jobs as waiting that the lab hasn't been given. The alternative is a line that says to run
   `next` now.
@@ -26,6 +29,9 @@
 8. No region is called settled with a miss over the tolerance, or a crossing left to locate.
 9. A result file's outcome goes to its own job, and changes no other.
 10. A silent job isn't called lost until the lab has had its list for the whole of `--lost-after`.
+11. While runs.csv is intact, restoring any earlier campaign.json forgets no job that the lab was
+    given: each counts toward the budget, and no point is requested again except as a recorded retry.
+12. A job that's taken back has a number only if it finished with exactly that number.
 
 ## Other rules that a user would notice
 - A batch holds retries first, then points that regions still lack, and then new splits.
@@ -41,6 +47,12 @@
 - If `next` stops after it has recorded a batch, the next `next` hands out the list, and that's when
   its jobs were issued. Until then they count as waiting, and the list is a hidden file in the
   campaign's folder or in jobs/.
+- Jobs are taken back only if each cell of runs.csv is as the program would write it, so `40.0` for
+  `40` is refused, as is a last line with no newline. Quoting, CR LF, blank lines and a byte-order
+  mark don't matter. A damaged line counts as a job, and a file that can't be opened stops the command.
+- They have to follow from the record: its jobs come first, with their points, batches and retries,
+  and the rest are in later batches, with no number skipped. A repeat has to retry its point's latest
+  job, which is in an earlier batch and isn't waiting.
 - A job that's lost after the budget is spent isn't retried, and leaves its regions unresolved.
 - A point that's been lost is given up once it has had `--attempts` jobs. `--retry-failed` retries
   those too, as far as the batch and the budget have room, and isn't remembered for the next run.

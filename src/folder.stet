@@ -1,14 +1,17 @@
 // A campaign's folder. campaign.json is the record, and the other files that are written come from
-// it.
+// it. Only runs.csv is read back, in case the record has been replaced by a backup.
 import error
 import io
 import ./campaign { Campaign }
 import ./map
+import ./restore { Runs }
 import ./results { Reading }
 import ./saved
 import ./tables
 
 fn record_path(dir: Path) -> Path { "{dir}/campaign.json" }
+
+fn runs_path(dir: Path) -> Path { "{dir}/runs.csv" }
 
 pub fn map_path(dir: Path) -> Path { "{dir}/map.svg" }
 
@@ -42,12 +45,41 @@ pub fn lock(dir: Path) -> io.Lock {
   io.lock(lock_path(dir))
 }
 
-pub fn load(dir: Path) -> Campaign {
-  claim if succeeds { result.is_whole() }
+// `taken_back` counts the jobs that runs.csv had and the record lacked.
+pub data Loaded { campaign: Campaign, taken_back: Int }
+
+pub fn load(dir: Path) -> Loaded {
+  claim if succeeds { result.campaign.is_whole() }
 
   expect_campaign(dir)
+
+  // `commit` saves these in the other order, so one that's under way can't make the record look
+  // old.
+  runs = read_runs(dir)
+  var campaign = read_record(dir)
+  taken_back = restore.take_back(edit campaign, runs) catch bad {
+    fail error.other("{runs_path(dir)} lists more jobs than the record, but {bad}; {way_out}")
+  }
+
+  Loaded { campaign, taken_back }
+}
+
+const way_out: LogLine = "moving the file away lets the campaign go on without those jobs"
+
+fn read_record(dir: Path) -> Campaign {
+  claim if succeeds { result.is_whole() }
+
   contents = io.read(record_path(dir))
   saved.decode(contents) catch e { fail error.other("{record_path(dir)} is damaged: {e}") }
+}
+
+fn read_runs(dir: Path) -> Runs {
+  contents = io.read(runs_path(dir)) catch e {
+    if e.reason is :missing | :is_folder { return Runs {} }
+    fail error.other("{e}. It may list more jobs than the record; {way_out}")
+  }
+
+  restore.parse(contents)
 }
 
 // What's in results/: the jobs' files, by position, and the names that belong to no job.
@@ -101,7 +133,7 @@ pub fn commit(dir: Path, campaign: Campaign, has_new_batch: Bool) {
   io.save(record_path(dir), saved.encode(campaign))
 
   survey = campaign.survey()
-  io.save("{dir}/runs.csv", tables.runs(campaign))
+  io.save(runs_path(dir), tables.runs(campaign))
   io.save("{dir}/regions.csv", tables.regions(campaign, survey))
   io.save(map_path(dir), map.draw(campaign, survey))
 }

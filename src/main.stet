@@ -86,6 +86,15 @@ fn init(dir: Path, options: Init) -> u8 {
   0
 }
 
+fn load(dir: Path) -> Campaign {
+  loaded = folder.load(dir)
+  if loaded.taken_back > 0 {
+    print_error("took back {loaded.taken_back.with_noun("job", "jobs")} from runs.csv")
+  }
+
+  loaded.campaign
+}
+
 // Brings the jobs up to date. Returns what's in results/, and how many outcomes changed.
 fn catch_up(dir: Path, edit campaign: Campaign, now: Moment) -> (Arrivals, Int) {
   // A job's time doesn't begin to run out until the lab has its list.
@@ -98,7 +107,7 @@ fn catch_up(dir: Path, edit campaign: Campaign, now: Moment) -> (Arrivals, Int) 
 
 fn next(dir: Path, options: Next) -> u8 {
   _lock = folder.lock(dir)
-  var campaign = folder.load(dir)
+  var campaign = load(dir)
 
   // The time is read first, so that a job isn't overdue just because the files were slow to read.
   now = Clock.now()
@@ -118,7 +127,7 @@ fn next(dir: Path, options: Next) -> u8 {
 fn status(dir: Path) -> u8 {
   claim never uses files except [files.read]
 
-  var campaign = folder.load(dir)
+  var campaign = load(dir)
   now = Clock.now()
   (arrivals, _) = catch_up(dir, edit campaign, now)
   Console.print(summary.describe_settings(campaign))
@@ -128,7 +137,7 @@ fn status(dir: Path) -> u8 {
 
 fn set(dir: Path, changes: Changes) -> u8 {
   _lock = folder.lock(dir)
-  var campaign = folder.load(dir)
+  var campaign = load(dir)
   if changes.budget is some(budget) { campaign.set_budget(budget) }
   was = campaign.policy
   campaign.policy = Policy {

@@ -506,3 +506,142 @@ test "whichever backups are restored, no job is forgotten" (days: [Day; 6]) with
     }
   })
 }
+
+const small_init =
+  "init c --axis nox=0:4 --axis voc=0:4 --grid 3 --budget 20 --tolerance 1 --lost-after 876000h"
+
+const small_settings =
+  "Settings: budget 20, tolerance 1, no threshold, batch 25, lost after 876000h, attempts 3\n"
+
+const ten_runs = """
+  job,nox,voc,status,ozone,batch,issued_at,retry_of,note
+  0001-d431b4,0,0,finished,40,1,2026-01-05T09:00:00.123456Z,,
+  0002-474ab6,0,2,finished,40,1,2026-01-05T09:00:00.123456Z,,
+  0003-fdda21,0,4,finished,40,1,2026-01-05T09:00:00.123456Z,,
+  0004-d7598c,2,0,finished,40,1,2026-01-05T09:00:00.123456Z,,
+  0005-3de0f9,2,2,lost,,1,2026-01-05T09:00:00.123456Z,,
+  0006-0963df,2,4,finished,40,1,2026-01-05T09:00:00.123456Z,,
+  0007-41c730,4,0,finished,40,1,2026-01-05T09:00:00.123456Z,,
+  0008-bed6e1,4,2,finished,40,1,2026-01-05T09:00:00.123456Z,,
+  0009-469e67,4,4,finished,40,1,2026-01-05T09:00:00.123456Z,,
+  0010-3de0f9,2,2,waiting,,2,2026-01-06T09:00:00.123456Z,0005-3de0f9,
+
+  """
+
+test "a lost record is recovered from a new one and runs.csv" with scenarios {
+  scenarios.run(main, autostart: false, () => {
+    expect run_command(small_init).exit_code == 0
+    record = text_of("c/campaign.json")
+    write_file("c/runs.csv", ten_runs)
+    stderr = "nextruns: took back 10 jobs from runs.csv\n"
+    standing = """
+      Jobs: 10 issued of a budget of 20 (8 finished, 1 waiting, 0 failed, 1 lost)
+      Regions:
+            1  awaiting results, 100% of the map
+      Run `nextruns next` again when more results have arrived.
+
+      """
+    expect run_command("status c") == CommandResult { stdout: small_settings + standing, stderr }
+    expect text_of("c/campaign.json") == record
+
+    stdout = "Updated 0 jobs, and issued 0.\nMap: c/map.svg\n{standing}"
+    expect run_command("next c") == CommandResult { stdout, stderr }
+    expect run_command("next c") == CommandResult { stdout }
+    expect text_of("c/runs.csv") == ten_runs
+  })
+}
+
+// Runs a test's commands on a record that has spent its budget of 9, beside this runs.csv.
+fn with_restored_backup(runs: Str, scene: fn()) {
+  scenarios.run(main, autostart: false, () => {
+    expect run_command(small_init.replace("--budget 20", "--budget 9")).exit_code == 0
+    expect run_command("next c").exit_code == 0
+    remove_file("c/jobs/batch-0001.csv")
+    write_file("c/runs.csv", runs)
+    scene()
+  })
+}
+
+test "the budget rises to the jobs taken back, and result files still count" with scenarios {
+  runs = ten_runs.replace(
+    "4,4,finished,40,1,2026-01-05T09:00:00.123456Z,,",
+    `4,4,failed,,1,2026-01-05T09:00:00.123456Z,,"failed: stiff, no step"`,
+  )
+
+  with_restored_backup(runs, () => {
+    expect run_command("set c --budget 9").stderr
+      .ends_with("a budget of 9 is less than the 10 jobs already issued\n")
+    expect run_command("set c --tolerance 2") == CommandResult {
+      stdout: small_settings.replace("20, tolerance 1", "10, tolerance 2"),
+      stderr: "nextruns: took back 1 job from runs.csv\n",
+    }
+
+    expect text_of("c/runs.csv") == runs
+    write_file("c/results/0010-3de0f9.txt", "40\n")
+    expect run_command("next c").stdout == """
+      Updated 1 job, and issued 0.
+      Map: c/map.svg
+      Jobs: 10 issued of a budget of 10 (8 finished, 0 waiting, 1 failed, 1 lost)
+      Regions:
+            1  blocked by a failed run, 100% of the map
+      The budget can't pay for what's left. `nextruns set --budget N` raises it.
+      `nextruns next --retry-failed` retries the blocking points.
+
+      """
+  })
+}
+
+test "a longer runs.csv with a bad line stops each command, until it's moved away" with scenarios {
+  command = each("next c", "status c", "set c --tolerance 2")
+  runs = ten_runs.replace("Z,0005-3de0f9,", "Z,,")
+  with_restored_backup(runs, () => {
+    record = text_of("c/campaign.json")
+    expect run_command(command) == refusal(
+      "\"c/runs.csv\" lists more jobs than the record, but line 11 couldn't have followed from "
+        + "the record; moving the file away lets the campaign go on without those jobs"
+    )
+
+    expect text_of("c/campaign.json") == record and text_of("c/runs.csv") == runs
+    remove_file("c/runs.csv")
+    expect run_command(command).exit_code == 0
+  })
+}
+
+test "a runs.csv that can't be opened isn't taken to be missing" with scenarios {
+  with_restored_backup(ten_runs, () => {
+    main_host().edit_disk(disk => { disk.denied = ["c/runs.csv"] })
+    outcome = run_command(each("next c", "status c"))
+    expect outcome.exit_code == 2 and outcome.stderr.contains("It may list more jobs")
+  })
+}
+
+test "a runs.csv with no more jobs than the record is just rewritten" with scenarios {
+  nine_runs = ten_runs.cut_text("0010-").0
+  with_restored_backup(each("", "\"", nine_runs, nine_runs.replace("lost", "\"")), () => {
+    outcome = run_command("next c")
+    expect outcome.exit_code == 0 and outcome.stderr == ""
+    expect rows_of("c/runs.csv").map(row => row[3]) == List.filled(9, "waiting")
+  })
+}
+
+test "whatever fails before or after a restore, no job is forgotten" with scenarios {
+  set_time_limit(120s)
+  is_restored_first = each(false, true)
+  with_campaign(() => {
+    var lab = AuditedLab {}
+    backup = text_of("c/campaign.json")
+    lab.collect_lists()
+    lab.answer(0)
+    expect run_command("next c").exit_code == 0
+    lab.collect_lists()
+
+    if is_restored_first { write_file("c/campaign.json", backup) }
+    _ = simulate(() => run_command("next c --retry-failed"))
+    lab.collect_lists()
+    if not is_restored_first { write_file("c/campaign.json", backup) }
+    expect run_command("next c --retry-failed").exit_code == 0
+    lab.collect_lists()
+    expect lab.lists == 3
+    lab.audit()
+  })
+}

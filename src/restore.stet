@@ -39,12 +39,16 @@ pub fn parse(contents: [u8]) -> Runs {
   Runs { header, rows }
 }
 
-pub table Flaw | description: Str {
+pub table Flaw | description: LogLine {
   unreadable   | "can't be read exactly"
   impossible   | "couldn't have followed from the record"
 }
 
 pub data BadLine { line: Size, flaw: Flaw }
+
+BadLine is Shown {
+  fn text(self) -> LogLine { "line {@line} {@flaw.description}" }
+}
 
 // If `runs` lists more jobs than the campaign has, they replace its own. Returns how many it
 // lacked.
