@@ -16,6 +16,8 @@ pub fn describe_goal(goal: Goal) -> Text {
 }
 
 pub fn describe(campaign: Campaign, survey: [Surveyed], now: Moment) -> Text {
+  proved require campaign.is_whole()
+
   var lines: List<Text> = [describe_jobs(campaign), "Regions:"]
   for status in Status.all {
     count = survey.count(entry => entry.status == status)
@@ -56,16 +58,18 @@ pub fn share_of_map(campaign: Campaign, survey: [Surveyed], status: Status) -> T
   if percent < 0.1 { "<0.1%" } else if percent > 99.9 { ">99.9%" } else { "{percent.to_fixed(1)}%" }
 }
 
-// How many jobs a run of `next` would issue.
-fn trial_batch(take campaign: Campaign, now: Moment) -> Int {
-  planner.issue_batch(edit campaign, now)
+fn needs_more_points(survey: [Surveyed]) -> Bool {
+  survey.any(entry => entry.status is :rough | :crossing | :unsampled)
 }
 
 fn advice(campaign: Campaign, survey: [Surveyed], now: Moment) -> List<Text> {
+  proved require campaign.is_whole()
+
   statuses = Set.of(survey.map(entry => entry.status))
   if statuses == Set.of([Status.settled]) { return ["Every region is settled."] }
 
-  ready = trial_batch(campaign, now)
+  var trial = copy campaign
+  ready = planner.issue_batch(edit trial, now)
   if ready > 0 {
     return ["`nextruns next` would issue {ready.with_noun("job", "jobs")} now."]
   }
@@ -74,10 +78,14 @@ fn advice(campaign: Campaign, survey: [Surveyed], now: Moment) -> List<Text> {
     return ["Run `nextruns next` again when more results have arrived."]
   }
 
+  // A restored backup lacks the later splits, but has their results.
+  if needs_more_points(survey) and not needs_more_points(trial.survey()) {
+    return ["`nextruns next` would split regions whose results are already in."]
+  }
+
   var lines = List<Text>()
   needs_retry = statuses.has(:failed) or statuses.has(:lost)
-  if statuses.has_any(Set.of([Status.rough, Status.crossing, Status.unsampled]))
-      or (needs_retry and campaign.ledger.budget_left() == 0) {
+  if needs_more_points(survey) or (needs_retry and campaign.ledger.budget_left() == 0) {
     lines.push("The budget can't pay for what's left. `nextruns set --budget N` raises it.")
   }
 

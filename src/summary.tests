@@ -49,3 +49,13 @@ test "a sliver that's unresolved isn't rounded away" {
   expect share_of_map(campaign, survey, :settled) == ">99.9%"
   expect share_of_map(campaign, survey, :awaiting) == "<0.1%"
 }
+
+test "the budget isn't blamed for splits that a restored backup lacks" {
+  var campaign = small_campaign(threshold: 4.5)
+  run_to_end(edit campaign, (x, _, _) => :finished(x))
+  campaign.mesh = small_campaign().mesh
+  expect described(campaign)
+    .ends_with("map\n`nextruns next` would split regions whose results are already in.")
+  expect next_points(edit campaign) == []
+  expect described(campaign).ends_with("Every region is settled.")
+}
