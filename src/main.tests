@@ -645,3 +645,17 @@ test "whatever fails before or after a restore, no job is forgotten" with scenar
     lab.audit()
   })
 }
+
+test "a new campaign isn't started on an old one's results" with scenarios {
+  with_campaign(() => {
+    answer_first_batch(List.filled(9, "40\n"))
+    first = rows_of("c/jobs/batch-0001.csv")[0][3]
+    remove_file("c/campaign.json")
+    expect run_command(init_command) == refusal(
+      "\"c\" has files that a new campaign would take for its own. Move these away first: "
+        + "runs.csv, {first} and 8 more in results/, jobs/batch-0001.csv"
+    )
+
+    expect read_file("c/campaign.json") is none
+  })
+}
