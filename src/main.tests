@@ -659,3 +659,40 @@ test "a new campaign isn't started on an old one's results" with scenarios {
     expect read_file("c/campaign.json") is none
   })
 }
+
+table Found     | name: Str                     | is_refused: Bool {
+  runs          | "runs.csv"                    | true
+  answer        | "results/0001-d431b4.txt"     | true
+  stray         | "results/notes"               | true
+  answer_folder | "results/old/.keep"           | true
+  list          | "jobs/batch-0001.csv"         | true
+  hidden_answer | "results/.keep"               | false
+  hidden_list   | "jobs/.keep"                  | false
+  draft         | ".batch-0001.csv"             | false
+  staged        | "jobs/.batch-0001.csv.staged" | false
+  plan          | "plan.txt"                    | false
+  regions       | "regions.csv"                 | false
+  archive       | "old/results/0001-d431b4.txt" | false
+}
+
+test "whatever a folder holds, init refuses it or starts afresh" (found: [Found; 3])
+    with scenarios {
+  scenarios.run(main, autostart: false, () => {
+    for file in found { write_file("c/{file.name}", "40\n") }
+    outcome = run_command(small_init)
+    if found.any(file => file.is_refused) {
+      expect outcome.exit_code == 2 and outcome.stdout == ""
+      for file in found {
+        expect not file.is_refused or outcome.stderr.contains(file.name.cut('/').0)
+        expect text_of("c/{file.name}") == "40\n"
+      }
+
+      expect read_file("c/campaign.json") is none and read_file("c/.lock") is none
+    } else {
+      expect outcome.stdout == "Started a campaign. Run `nextruns next` for its first job list.\n"
+      expect run_command("next c").exit_code == 0
+      expect rows_of("c/jobs/batch-0001.csv").size == 9
+      expect run_command("status c").stdout.contains("(0 finished, 9 waiting, 0 failed, 0 lost)")
+    }
+  })
+}
