@@ -1,10 +1,6 @@
 # Notes
 
 ## Open questions about the spec
-- **Should `init` refuse a folder that has old results?** If campaign.json is deleted and the campaign
-  is started again with the same axes, the old files in results/ count as the new jobs' results. That
-  recovers a lost record, but if the model has changed, regions can be settled on the old numbers
-  while the new jobs run. The alternative is to refuse until results/ is empty.
 - **Should a runs.csv with just as many jobs as a restored backup be read too?** It's rewritten, so
   results that came after the backup are forgotten if their files are gone, and a list that was held
   back at the backup gets its earlier time. Those jobs may then be called lost, and retried.
@@ -32,6 +28,7 @@
 11. While runs.csv is intact, restoring any earlier campaign.json forgets no job that the lab was
     given: each counts toward the budget, and no point is requested again except as a recorded retry.
 12. A job that's taken back has a number only if it finished with exactly that number.
+13. `init` never starts a campaign on results that were already in its folder.
 
 ## Other rules that a user would notice
 - A batch holds retries first, then points that regions still lack, and then new splits.

@@ -2,6 +2,7 @@
 // it. Only runs.csv is read back, in case the record has been replaced by a backup.
 import error
 import io
+import system
 import ./campaign { Campaign }
 import ./map
 import ./restore { Runs }
@@ -23,6 +24,14 @@ pub fn create(dir: Path, campaign: Campaign) {
   claim never uses files except [files.read, io.make_folders, io.open_to_write, io.save_new]
 
   if io.exists(record_path(dir)) { fail error.other("{dir} already has a campaign") }
+  leftovers = describe_leftovers(dir)
+  if leftovers.size > 0 {
+    names = system.unquoted_line(leftovers.join(", "))
+    fail error.other(
+      "{dir} has files that a new campaign would take for its own. Move these away first: {names}"
+    )
+  }
+
   io.make_folders("{dir}/jobs")
   io.make_folders("{dir}/results")
 
@@ -30,6 +39,24 @@ pub fn create(dir: Path, campaign: Campaign) {
   _ = io.open_to_write(lock_path(dir))
   io.save_new(record_path(dir), saved.encode(campaign))
 }
+
+// What an earlier campaign may have left in the folder.
+fn describe_leftovers(dir: Path) -> List<Text> {
+  var leftovers = List<Text>()
+  if io.exists(runs_path(dir)) { leftovers.push("runs.csv") }
+  for subfolder in ["results", "jobs"] {
+    if not io.exists("{dir}/{subfolder}") { continue }
+    names = io.list_names("{dir}/{subfolder}").filter(name => not is_hidden(name))
+    if names.first() is some(first) {
+      more = if names.size > 1 { " and {names.size - 1} more in {subfolder}/" } else { "" }
+      leftovers.push("{subfolder}/{first}{more}")
+    }
+  }
+
+  leftovers
+}
+
+fn is_hidden(name: Str) -> Bool { name.starts_with(".") }
 
 fn expect_campaign(dir: Path) {
   if not io.exists(record_path(dir)) {
@@ -91,7 +118,7 @@ pub fn read_arrivals(dir: Path, campaign: Campaign) -> Arrivals {
   for name in io.list_names("{dir}/results") {
     if results.find_job(campaign, name) is some(position) {
       arrivals.readings[position] = read_result("{dir}/results/{name}")
-    } else if not name.starts_with(".") {
+    } else if not is_hidden(name) {
       arrivals.strays.push(name)
     }
   }
