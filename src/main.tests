@@ -696,3 +696,24 @@ test "whatever a folder holds, init refuses it or starts afresh" (found: [Found;
     }
   })
 }
+
+const held_advice = "A job list is held back. Run `nextruns next` now.\n"
+
+test "status says that a list is held back" with scenarios {
+  scenarios.run(main, autostart: false, () => {
+    expect run_command(small_init).exit_code == 0
+    main_host().edit_disk(disk => { disk.denied = ["c/map.svg"] })
+    expect run_command("next c").exit_code == 2
+    has_lock_file = each(true, false)
+    if not has_lock_file { remove_file("c/.lock") }
+    standing = """
+      Jobs: 9 issued of a budget of 20 (0 finished, 9 waiting, 0 failed, 0 lost)
+      Regions:
+            1  awaiting results, 100% of the map
+
+      """
+    expect run_command("status c")
+      == CommandResult { stdout: small_settings + standing + held_advice }
+    expect (read_file("c/.lock") is not none) == has_lock_file
+  })
+}
