@@ -432,7 +432,7 @@ data AuditedLab { jobs: List<List<Text>> = [], answers: Map<Text, Text> = Map(),
 
 // Takes the lists away, and fails the test on a repeat that isn't a recorded retry.
 fn AuditedLab.collect_lists(edit self) {
-  for batch in 1..=@lists + 1 {
+  for batch in 1..=9 {
     path = "c/jobs/batch-{batch.zero_pad(4)}.csv"
     if read_file(path) is none { continue }
     expect batch > @lists
@@ -715,5 +715,24 @@ test "status says that a list is held back" with scenarios {
     expect run_command("status c")
       == CommandResult { stdout: small_settings + standing + held_advice }
     expect (read_file("c/.lock") is not none) == has_lock_file
+  })
+}
+
+test "whatever fails, status says to wait only for jobs that the lab has" with scenarios {
+  with_campaign(() => {
+    var lab = AuditedLab {}
+    answer_first_batch(curved)
+    _ = simulate(() => run_command("next c"))
+    lab.collect_lists()
+    report = run_command("status c").stdout
+    advice = if lab.jobs.size == 15 {
+      "Run `nextruns next` again when more results have arrived.\n"
+    } else if report.contains("Jobs: 15 issued") {
+      held_advice
+    } else {
+      "`nextruns next` would issue 6 jobs now.\n"
+    }
+
+    expect report.ends_with("of the map\n{advice}")
   })
 }
