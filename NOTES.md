@@ -7,12 +7,6 @@
 - **Should runs.csv be able to put a recorded job back to waiting?** It can, since restoring two
   backups in turn can lead there, and a refusal would cost the later jobs. The alternative is to say
   that it couldn't have followed from the record.
-- **Should `status` say that a list is held back?** After a `next` that stopped with an error, it may
-  count jobs as waiting that the lab hasn't been given. The alternative is a line that says to run
-  `next` now.
-- **Should a failure be fenced in?** One that keeps failing blocks each region that touches it, which
-  at the center of the default grid can be the whole map. The alternative is to spend jobs on halving
-  those regions until the blocked part is small.
 
 ## Rules that must always hold
 1. No grid point is requested twice, unless the second job is recorded as a retry of the first.
@@ -43,7 +37,8 @@
 - A failure is retried only on request, since the same inputs usually fail the same way.
 - If `next` stops after it has recorded a batch, the next `next` hands out the list, and that's when
   its jobs were issued. Until then they count as waiting, and the list is a hidden file in the
-  campaign's folder or in jobs/.
+  campaign's folder or in jobs/. `status` then advises only to run `next` now, but first waits for
+  any run that's under way, which may hand the list out.
 - Jobs are taken back only if each cell of runs.csv is as the program would write it, so `40.0` for
   `40` is refused, as is a last line with no newline. Quoting, CR LF, blank lines and a byte-order
   mark don't matter. A damaged line counts as a job, and a file that can't be opened stops the command.

@@ -175,6 +175,18 @@ pub fn held_batches(dir: Path, campaign: Campaign) -> List<Size> {
   held
 }
 
+// This is for a command that doesn't hold the lock. A run that's under way may be about to hand out
+// its list, so this waits for it before saying yes.
+pub fn is_list_held_back(dir: Path, campaign: Campaign) -> Bool {
+  if held_batches(dir, campaign).is_empty() { return false }
+  lock_file = io.open(lock_path(dir)) catch io.Error { reason: :missing | :denied, .. } {
+    return true
+  }
+
+  lock_file.lock(shared: true)
+  held_batches(dir, campaign).size > 0
+}
+
 // Call this after `commit`. It returns the lists that it moved into jobs/.
 pub fn hand_out_lists(dir: Path, campaign: Campaign) -> List<Path> {
   var handed_out = List<Path>()

@@ -1,4 +1,5 @@
 import cli
+import io
 import system
 import ./campaign { Campaign, Count, Policy }
 import ./folder { Arrivals }
@@ -63,6 +64,7 @@ claim before folder.hand_out_lists(_, _) { folder.commit returned _ }
 // There's no way around those rules, since nothing else changes a file.
 claim never uses files except [
   files.read,
+  io.File.lock,
   folder.create,
   folder.lock,
   folder.commit,
@@ -123,15 +125,16 @@ fn next(dir: Path, options: Next) -> u8 {
   warn_about(arrivals, campaign)
 }
 
-// This needs no lock, since the record is one file that's replaced whole.
+// This loads with no lock, since each file that's saved is replaced whole.
 fn status(dir: Path) -> u8 {
-  claim never uses files except [files.read]
+  claim never uses files except [files.read, io.File.lock]
 
   var campaign = load(dir)
   now = Clock.now()
   (arrivals, _) = catch_up(dir, edit campaign, now)
+  is_list_held_back = folder.is_list_held_back(dir, campaign)
   Console.print(summary.describe_settings(campaign))
-  Console.print(summary.describe(campaign, campaign.survey(), now))
+  Console.print(summary.describe(campaign, campaign.survey(), now, is_list_held_back))
   warn_about(arrivals, campaign)
 }
 

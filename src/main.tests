@@ -7,11 +7,15 @@ import server/scenarios {
 const init_command =
   "init c --axis nox=1:100:log --axis voc=0:80 --grid 3 --budget 20 --tolerance 1 --batch 9"
 
+fn start_campaign() {
+  expect run_command(init_command).exit_code == 0
+  expect run_command("next c").exit_code == 0
+}
+
 // Runs a test's commands on a campaign whose coarse grid of 9 jobs is out.
 fn with_campaign(scene: fn()) {
   scenarios.run(main, autostart: false, () => {
-    expect run_command(init_command).exit_code == 0
-    expect run_command("next c").exit_code == 0
+    start_campaign()
     scene()
   })
 }
@@ -166,23 +170,45 @@ test "a campaign is never started over" with scenarios {
   })
 }
 
+// Adds the command `standing`. It's `status c` without the advice on a list that's held back, which
+// rightly tells a `next` that stopped from one that finished.
+fn main_with_standing() -> u8 {
+  if Env.args() is not [command] or command != "standing" { return main() }
+  print_standing() catch _ { return exit_stopped }
+}
+
+fn print_standing() -> u8 {
+  var campaign = load("c")
+  (arrivals, _) = catch_up("c", edit campaign, Clock.now())
+  Console.print(summary.describe_settings(campaign))
+  Console.print(summary.describe(campaign, campaign.survey(), Clock.now()))
+  warn_about(arrivals, campaign)
+}
+
+fn with_standing(scene: fn()) {
+  scenarios.run(main_with_standing, autostart: false, () => {
+    start_campaign()
+    scene()
+  })
+}
+
 test "a crash or a failing disk hands out a job list exactly once" with scenarios {
-  with_campaign(() => {
+  with_standing(() => {
     answer_first_batch(curved)
-    check_all_or_nothing("next c", reads: ["status c"], ignored_files: ["c/campaign.json"])
+    check_all_or_nothing("next c", reads: ["standing"], ignored_files: ["c/campaign.json"])
   })
 }
 
 // With their files gone, these results can't be read again to make up for a lost record.
 test "a crash or a failing disk loses no result that only the record holds" with scenarios {
   command = each("next c", "set c --tolerance 2")
-  with_campaign(() => {
+  with_standing(() => {
     answer_first_batch(curved[..3])
     expect run_command("next c").stdout.starts_with("Updated 3 jobs, and issued 0.\n")
     answer_first_batch(curved)
     for row in 0..3 { remove_file(result_path(row)) }
     expect run_command("status c").stdout.contains("(9 finished, 0 waiting")
-    check_all_or_nothing(command, reads: ["status c"], ignored_files: ["c/campaign.json"])
+    check_all_or_nothing(command, reads: ["standing"], ignored_files: ["c/campaign.json"])
   })
 }
 

@@ -15,7 +15,12 @@ pub fn describe_goal(goal: Goal) -> Text {
   "tolerance {goal.tolerance}, {threshold}"
 }
 
-pub fn describe(campaign: Campaign, survey: [Surveyed], now: Moment) -> Text {
+pub fn describe(
+  campaign: Campaign,
+  survey: [Surveyed],
+  now: Moment,
+  is_list_held_back: Bool = false,
+) -> Text {
   proved require campaign.is_whole()
 
   var lines: List<Text> = [describe_jobs(campaign), "Regions:"]
@@ -27,7 +32,13 @@ pub fn describe(campaign: Campaign, survey: [Surveyed], now: Moment) -> Text {
     }
   }
 
-  (lines + advice(campaign, survey, now)).join("\n")
+  if is_list_held_back {
+    lines.push("A job list is held back. Run `nextruns next` now.")
+  } else {
+    lines.append(advice(campaign, survey, now))
+  }
+
+  lines.join("\n")
 }
 
 pub fn describe_jobs(campaign: Campaign) -> Text {
