@@ -113,6 +113,9 @@ pub fn Ledger.issue(edit self, point: Point, batch: Size, now: Moment) {
 // Adds a job that was issued before, as it now stands. Returns false, and changes nothing, if it
 // couldn't have come next.
 pub fn Ledger.take_back(edit self, take job: Job) -> Bool {
+  claim @budget == old @budget
+  claim if result { identical(@jobs, old @jobs + [old job]) } else { identical(self, old self) }
+
   if @jobs.size >= @budget or job.retry_of != @latest.get(job.point) { return false }
   if job.batch == 0 or not (0 <= job.batch - @batch_count() <= 1) { return false }
 

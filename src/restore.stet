@@ -4,6 +4,7 @@ import time
 import ./campaign { Campaign }
 import ./ledger { Job, Ledger, Outcome, Ozone }
 import ./results
+import ./space { Space }
 import ./tables
 
 // A row that's damaged has no cells.
@@ -50,9 +51,41 @@ BadLine is Shown {
   fn text(self) -> LogLine { "line {@line} {@flaw.description}" }
 }
 
+spec fn is_listed_as(job: Job, space: Space, cells: [Text]) -> Bool {
+  status = 1 + space.axes.size
+  cells.size == status + 6
+    and space.find_point(cells[1..status]) == job.point
+    and (job.outcome is not :finished(ozone)
+      or (cells[status] == "finished" and cells[status + 1].to_float() == ozone))
+}
+
 // If `runs` lists more jobs than the campaign has, they replace its own. Returns how many it
 // lacked.
 pub fn take_back(edit campaign: Campaign, runs: Runs) -> Int {
+  claim identical(campaign, Campaign { ..old campaign, ledger: campaign.ledger })
+  claim if runs.rows.size <= old campaign.ledger.jobs.size { succeeds }
+  claim if fails or result == 0 { identical(campaign, old campaign) }
+
+  // Every row counts toward the budget, which rises no further than it has to.
+  claim if succeeds {
+    campaign.ledger.jobs.size == max(old campaign.ledger.jobs.size, runs.rows.size)
+      and campaign.ledger.budget == max(old campaign.ledger.budget, runs.rows.size)
+      and result == campaign.ledger.jobs.size - old campaign.ledger.jobs.size
+  }
+
+  // None of the record's own jobs is forgotten.
+  claim every position, job in old campaign.ledger.jobs {
+    campaign.ledger.jobs.get(position) is some(kept)
+      and (kept.point, kept.batch, kept.retry_of) == (job.point, job.batch, job.retry_of)
+  }
+
+  // Each job is at its row's conditions, and has no number but its row's.
+  claim if succeeds and result > 0 {
+    every position, job in campaign.ledger.jobs {
+      is_listed_as(job, campaign.space, runs.rows[position].cells)
+    }
+  }
+
   lacked = runs.rows.size - campaign.ledger.jobs.size
   if lacked <= 0 { return 0 }
   if runs.header != tables.runs_header(campaign) { fail BadLine { line: 1, flaw: :unreadable } }
@@ -86,6 +119,8 @@ fn agrees_with(record: Ledger, position: Size, job: Job) -> Bool {
 
 // The campaign has the jobs of the rows above this one.
 fn read_job(campaign: Campaign, cells: [Text]) -> Job? {
+  claim if result is some(job) { is_listed_as(job, campaign.space, cells) }
+
   [_, .., status, ozone, batch, issued_at, retry_of, note] = cells else return none
   Job {
     point: try campaign.space.find_point(cells[1..cells.size - 6]),

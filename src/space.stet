@@ -131,6 +131,11 @@ pub fn Space.conditions(self, point: Point) -> List<Text> {
 
 // The point whose conditions are written exactly so, if the grid has one.
 pub fn Space.find_point(self, conditions: [Text]) -> Point? {
+  claim if result is not none { conditions.size == @axes.size }
+  claim if result is some(point) {
+    @bounds().contains(point) and @conditions(point) == conditions
+  }
+
   if conditions.size != @axes.size { return none }
 
   var point: Point = [0, 0, 0]
