@@ -90,7 +90,7 @@ fn advice(campaign: Campaign, survey: [Surveyed], now: Moment) -> List<Text> {
   }
 
   // A restored backup lacks the later splits, but has their results.
-  if needs_more_points(survey) and not needs_more_points(trial.survey()) {
+  if trial.mesh.splits.size > campaign.mesh.splits.size and not needs_more_points(trial.survey()) {
     return ["`nextruns next` would split regions whose results are already in."]
   }
 
