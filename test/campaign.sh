@@ -39,3 +39,15 @@ test "$(grep -v '^settled' flat/regions.csv | tail -n +2)" = failed,31.622776601
 run_campaign large 20000 --axis kelvin=280:310 --tolerance 0.05 --threshold 70 --depth 6 --batch 2000
 grep -q "The budget can't pay" out
 test "$(wc -l < large/runs.csv)" -gt 19980
+
+# Its record and its result files are lost, and a new record takes every job back.
+"$PROGRAM" init new --budget 125 --axis nox=1:100:log --axis voc=10:1000:log \
+  --axis kelvin=280:310 --tolerance 0.05 --threshold 70 --depth 6 > out
+cp new/campaign.json large/
+cp large/runs.csv before.csv
+mv large/results old-results
+mkdir large/results
+"$PROGRAM" next large > out 2> err
+tr -d , < err | grep -qx "nextruns: took back $(grep -vc '^job,' before.csv) jobs from runs.csv"
+grep -qx 'Updated 0 jobs, and issued 0.' out
+cmp before.csv large/runs.csv
