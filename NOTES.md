@@ -3,7 +3,8 @@
 ## Open questions about the spec
 - **Should a runs.csv with just as many jobs as a restored backup be read too?** It's rewritten, so
   results that came after the backup are forgotten if their files are gone, and a list that was held
-  back at the backup gets its earlier time. Those jobs may then be called lost, and retried.
+  back at the backup gets its earlier time. Those jobs may then be called lost and retried, in the
+  second case sooner than rule 10 allows. The alternative is to take their outcomes and times too.
 - **Should runs.csv be able to put a recorded job back to waiting?** It can, since restoring two
   backups in turn can lead there, and a refusal would cost the later jobs. The alternative is to say
   that it couldn't have followed from the record.
@@ -27,6 +28,7 @@
 ## Other rules that a user would notice
 - A batch holds retries first, then points that regions still lack, and then new splits.
 - A split isn't begun unless the budget can pay for all of its points, so a few jobs may go unspent.
+- `status` doesn't blame the budget when the splits that are left need no new job, as after a restore.
 - The budget can't be set below the coarse grid's size, or below the jobs already issued.
 - A region can be split while some of its results are still out, if the others already call for it.
 - A finer neighbor's result on a region's border counts for that region too, and can reopen it. So
