@@ -106,12 +106,25 @@ test "a damaged byte is refused at its line, or read as it stands" (position: u1
   contents[index] = byte
   line = contents[..index].split('\n').count()
   _ = take_back(edit campaign, parse(contents)) catch bad {
-    expect bad.line == line and campaign == backup()
+    // The damage can leave its own line valid, and spoil the next.
+    if bad.line != line {
+      above = contents.utf8_lossy().lines()[..line].join("\n") + "\n"
+      expect bad.line == line + 1
+      expect refusal(parse(above), small_campaign(coarse_points: 3)) is none
+    }
+
+    expect campaign == backup()
     return
   }
 
   expect contents.utf8() is not none
   expect parse(tables.runs(campaign)) == parse(contents)
+}
+
+test "a stray newline can leave a valid line above the bad one" {
+  (line, before, after) = each((10, "0009-", "\n009-"), (6, "\"failed:", "\nfailed:"))
+  expect refusal(edited(line, before, after), backup())
+    == BadLine { line: line + 1, flaw: :unreadable }
 }
 
 test "a note that isn't UTF-8 is refused" {
