@@ -1,13 +1,7 @@
 # Notes
 
 ## Open questions about the spec
-- **Should a runs.csv with just as many jobs as a restored backup be read too?** It's rewritten, so
-  results that came after the backup are forgotten if their files are gone, and a list that was held
-  back at the backup gets its earlier time. Those jobs may then be called lost and retried, in the
-  second case sooner than rule 10 allows. The alternative is to take their outcomes and times too.
-- **Should runs.csv be able to put a recorded job back to waiting?** It can, since restoring two
-  backups in turn can lead there, and a refusal would cost the later jobs. The alternative is to say
-  that it couldn't have followed from the record.
+None.
 
 ## Rules that must always hold
 1. No grid point is requested twice, unless the second job is recorded as a retry of the first.
@@ -19,11 +13,17 @@
 7. A result that came late is never thrown away because its retry failed or was lost.
 8. No region is called settled with a miss over the tolerance, or a crossing left to locate.
 9. A result file's outcome goes to its own job, and changes no other.
-10. A silent job isn't called lost until the lab has had its list for the whole of `--lost-after`.
+10. A silent job isn't called lost until the lab has had its list for the whole of `--lost-after`,
+    apart from the limit of restoring that README.md gives.
 11. While runs.csv is intact, restoring any earlier campaign.json forgets no job that the lab was
     given: each counts toward the budget, and no point is requested again except as a recorded retry.
 12. A job that's taken back has a number only if it finished with exactly that number.
 13. `init` never starts a campaign on results that were already in its folder.
+14. An estimate comes only from finished simulations, and lies within their range, rounding apart. A
+    failed point never gets one.
+15. No row of `estimate` or `crossings` says `settled` while any region that touches its conditions
+    isn't settled.
+16. Neither `estimate` nor `crossings` changes a file.
 
 ## Other rules that a user would notice
 - A batch holds retries first, then points that regions still lack, and then new splits.
@@ -47,6 +47,7 @@
 - They have to follow from the record: its jobs come first, with their points, batches and retries,
   and the rest are in later batches, with no number skipped. A repeat has to retry its point's latest
   job, which is in an earlier batch and isn't waiting.
+- runs.csv may put a recorded job back to waiting, since restoring two backups in turn can lead there.
 - A job that's lost after the budget is spent isn't retried, and leaves its regions unresolved.
 - A point that's been lost is given up once it has had `--attempts` jobs. `--retry-failed` retries
   those too, as far as the batch and the budget have room, and isn't remembered for the next run.
@@ -68,3 +69,21 @@
   than a part in a billion. A log axis is divided and interpolated in the logarithm.
 - With three axes, the map has a row for each coarse level of the third. Its right panel shows the
   whole slab around that level, with unresolved regions drawn over settled ones.
+- For `estimate` and `crossings`, a failed point is one with no number, whose latest job failed. So
+  it's no longer one while its retry is out, or once that's lost.
+- A condition that equals a grid step's to 12 significant digits is on that step, even if it's just
+  past the end of its axis.
+- An estimate is interpolated in a region that holds the conditions, or in a quarter (or eighth) of
+  one, borders included. The box shrinks to any face, edge or corner that they lie on. It's usable if
+  all its corners have numbers and it holds no failed point, and the narrowest is taken, along the
+  first axis, then the second, then the third.
+- A crossing is listed for two of one region's own points that differ along one axis only, and have
+  numbers on opposite sides of the level, if no point between them has a number or is failed.
+- Rows of crossings are sorted by the pair's lower point, first axis first, and then by `along`. Their
+  `region` is what `estimate` gives for the printed conditions, whatever `--level` is.
+- `estimate` accepts CR LF, blank lines (even of spaces), a byte-order mark, a missing last newline,
+  and spaces around an axis's name or condition. A line that isn't UTF-8, or has a stray quote, is a
+  bad line. A row that spans lines is named by its first.
+- `estimate` keeps each cell's text, but quotes a cell only where it must, and ends lines with LF.
+- The columns that the two commands add keep their names, even if an axis or another column has one
+  of them.
