@@ -124,9 +124,15 @@ pub fn Space.bounds(self) -> Region {
 // The value of each condition at a point, as it's written in a job list.
 pub fn Space.conditions(self, point: Point) -> List<Text> {
   List.filled_by(@axes.size, index => {
-    value = @axes[index].value_at(F64(point[index]) / F64(@steps))
-    printf.format_double(value, 'g', written_digits)
+    write_number(@axes[index].value_at(F64(point[index]) / F64(@steps)))
   })
+}
+
+pub fn write_number(value: F64) -> Text { printf.format_double(value, 'g', written_digits) }
+
+// The number that's read back once this one has been written.
+pub fn as_written(value: F64) -> F64 {
+  write_number(value).to_float() else panic("only finite numbers are written")
 }
 
 // The point whose conditions are written exactly so, if the grid has one.
@@ -158,4 +164,43 @@ fn Axis.nearest_step(self, value: F64, steps: Step) -> Step {
   }
 
   low
+}
+
+// Where some conditions lie. `position` is in steps, and `cell` is the smallest box of whole steps
+// around it, which is flat along each axis where it's on a step. Only `cell` decides which boxes
+// hold the conditions, so rounding can't move them across a border.
+pub data Place { cell: Region, position: [F64; 3] }
+
+// Takes a finite value for each axis. Returns none if one is outside its axis's range.
+pub fn Space.locate(self, values: [F64]) -> Place? {
+  require values.size == @axes.size
+
+  var low: Point = [0, 0, 0], high: Point = [0, 0, 0], position = [0.0, 0.0, 0.0]
+  for index, axis in @axes {
+    (below, above, fraction) = try axis.steps_around(values[index], @steps)
+    low[index] = below
+    high[index] = above
+    position[index] = F64(below) + fraction
+  }
+
+  Place { cell: Region { low, high }, position }
+}
+
+// The steps on each side of a value, and how far it is from the first to the second. They're the
+// same step if the value equals that step's to 12 digits.
+fn Axis.steps_around(self, value: F64, steps: Step) -> (Step, Step, F64)? {
+  nearest = @nearest_step(value, steps)
+  nearest_value = @value_at(F64(nearest) / F64(steps))
+  if as_written(value) == as_written(nearest_value) { return (nearest, nearest, 0.0) }
+  if not (@low < value < @high) { return none }
+
+  below = if value < nearest_value { nearest - 1 } else { nearest }
+  (from, to) = (@value_at(F64(below) / F64(steps)), @value_at(F64(below + 1) / F64(steps)))
+  fraction = if @is_log {
+    (value / from).ln() / (to / from).ln()
+  } else {
+    (value - from) / (to - from)
+  }
+
+  (below, below + 1, fraction)
 }

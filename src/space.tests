@@ -98,3 +98,48 @@ test "conditions that no job could have name no point" {
   expect space.find_point(["3", each("0", "3.162")]) is none
   expect space.find_point(["3"]) is none
 }
+
+test "conditions are located on each axis's own scale" {
+  space = space_of(["a=-8:8", "b=1:1e16:log"])
+  place = space.locate([-4.75, 200.0]) else panic("it's inside")
+  expect place.cell == Region { low: [3, 2, 0], high: [4, 3, 0] }
+  expect place.position[0] == 3.25 and place.position[1].is_near(2.30102999566, 1e-9)
+}
+
+test "a condition is on a step that it equals to 12 digits, and on no other" {
+  space = space_of(["a=-8:8", "b=1:100:log"])
+  expect space.locate([each(0.0, -0.0), each(3.16227766017, 3.162277660166, 3.162277660174)])
+    == Place { cell: Region { low: [8, 4, 0], high: [8, 4, 0] }, position: [8.0, 4.0, 0.0] }
+  expect space.locate([1e-300, 3.16227766018])?.cell == Region { low: [8, 4, 0], high: [9, 5, 0] }
+  expect space.locate([-1e-300, 3.16227766016])?.cell == Region { low: [7, 3, 0], high: [8, 4, 0] }
+}
+
+test "a condition past the end of its axis is outside, unless it equals the end to 12 digits" {
+  space = space_of(["a=-8:8", "b=1:100:log"])
+  expect space.locate([8.000000000004, 0.9999999999996])?.cell
+    == Region { low: [16, 0, 0], high: [16, 0, 0] }
+  expect space.locate([each(8.00000000001, -8.00000000001, F64.max_value()), 10.0]) is none
+  expect space.locate([0.0, each(0.999999999999, 0.0, -10.0, 100.000000001)]) is none
+}
+
+test "on any axis, steps and the values between them are located" (
+  low: F64,
+  high: F64,
+  is_log: Bool,
+  depth: u8,
+  position: u32,
+) {
+  axis = Axis { name: "a", low, high, is_log }
+  space = Space([axis, parse_axis("b=0:1")], 7, Int(depth) % 30) catch _ { return }
+  step = Int(position) % space.steps
+  (point, next): (Point, Point) = ([step, 0, 0], [step + 1, 0, 0])
+  written = space.conditions(each(point, next)).filter_map(text => text.to_float())
+  on_step = space.locate(written) else panic("it's inside")
+  expect on_step.cell.low == on_step.cell.high
+  expect space.conditions(on_step.cell.low).filter_map(text => text.to_float()) == written
+
+  between = space.locate([axis.value_at((F64(step) + 0.25) / F64(space.steps)), 0.0])
+    else panic("it's inside")
+  expect between.cell == Region { low: point, high: next }
+  expect between.position[0].is_near(F64(step) + 0.25, 1e-3)
+}
