@@ -109,6 +109,39 @@ pub fn Region.cell_around(self, point: Point) -> Region {
   cell
 }
 
+// The smallest box of whole steps around some conditions. It's flat along each axis where they're
+// on a step, so a box holds the conditions exactly when it holds their cell.
+pub type Cell = Region where it.width(0) <= 1 and it.width(1) <= 1 and it.width(2) <= 1
+
+pub fn Region.holds(self, cell: Cell) -> Bool { @contains(cell.low) and @contains(cell.high) }
+
+// The face, edge or corner that the cell lies on, or else the whole box.
+pub fn Region.shrunk_to(self, cell: Cell) -> Region {
+  require @holds(cell)
+
+  var shrunk = self
+  for axis in 0..3 {
+    if cell.high[axis] == @low[axis] { shrunk.high[axis] = @low[axis] }
+    if cell.low[axis] == @high[axis] { shrunk.low[axis] = @high[axis] }
+  }
+
+  shrunk
+}
+
+// A quarter, or an eighth with three axes, that holds the cell. If several do, they all shrink to
+// the same box.
+pub fn Region.quarter_around(self, cell: Cell) -> Region {
+  require @holds(cell)
+
+  var quarter = self
+  for axis in 0..3 {
+    (lower, upper) = quarter.halves(axis)
+    quarter = if cell.high[axis] <= @middle(axis) { lower } else { upper }
+  }
+
+  quarter
+}
+
 pub fn Region.widest_axis(self) -> AxisIndex {
   claim every axis in 0..3 { @high[axis] - @low[axis] <= @high[result] - @low[result] }
 

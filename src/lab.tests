@@ -39,3 +39,19 @@ pub fn answer_waiting(edit campaign: Campaign, simulate_at: fn(F64, F64, F64) ->
 pub fn run_to_end(edit campaign: Campaign, simulate_at: fn(F64, F64, F64) -> Outcome) {
   while next_points(edit campaign).size > 0 { answer_waiting(edit campaign, simulate_at) }
 }
+
+// A campaign whose coarse grid has been answered. `changes` correct those answers, or add points.
+pub fn campaign_with(
+  changes: [(Point, Outcome)],
+  simulate_at: fn(F64, F64, F64) -> Outcome,
+) -> Campaign {
+  var campaign = small_campaign()
+  _ = next_points(edit campaign)
+  answer_waiting(edit campaign, simulate_at)
+  for (point, outcome) in changes {
+    if not campaign.ledger.latest.has(point) { campaign.ledger.issue(point, 1, Moment.epoch()) }
+    campaign.ledger.record(campaign.ledger.latest[point], outcome)
+  }
+
+  campaign
+}

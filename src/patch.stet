@@ -1,6 +1,6 @@
 // Interpolation inside a box, which is linear along each axis.
 import ./grid { Point, Region }
-import ./ledger { Samples }
+import ./ledger { Ozone, Samples }
 
 pub type Patch { cell: Region, corners: List<(Point, F64)> }
 
@@ -23,6 +23,14 @@ pub fn Patch.at(self, position: [F64; 3]) -> F64 {
   var estimate = 0.0
   for (corner, ozone) in @corners { estimate += @weight(corner, position) * ozone }
   estimate
+}
+
+// The same, for a position in the box. Rounding can take the sum just past the corners' numbers,
+// and even to infinity, so this keeps it between them.
+pub fn Patch.ozone_at(self, position: [F64; 3]) -> Ozone {
+  numbers = @corners.map(((_, ozone)) => ozone)
+  (some(lowest), some(highest)) = (numbers.min(), numbers.max()) else panic("a box has corners")
+  @at(position).clamp(lowest, highest)
 }
 
 fn Patch.weight(self, corner: Point, position: [F64; 3]) -> F64 {

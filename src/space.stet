@@ -1,7 +1,7 @@
 // The starting conditions that a campaign varies, and their value at each point of the grid.
 import error
 import printf
-import ./grid { Point, Region, Step }
+import ./grid { Cell, Point, Region, Step }
 
 // Values are written with 12 digits, and neighboring ones have to differ within the first 9, so
 // that two points never look the same in a job list.
@@ -166,10 +166,9 @@ fn Axis.nearest_step(self, value: F64, steps: Step) -> Step {
   low
 }
 
-// Where some conditions lie. `position` is in steps, and `cell` is the smallest box of whole steps
-// around it, which is flat along each axis where it's on a step. Only `cell` decides which boxes
-// hold the conditions, so rounding can't move them across a border.
-pub data Place { cell: Region, position: [F64; 3] }
+// Where some conditions lie. `position` is in steps, and is only for interpolation, since rounding
+// may put it on a border that the conditions are just off.
+pub data Place { cell: Cell, position: [F64; 3] }
 
 // Takes a finite value for each axis. Returns none if one is outside its axis's range.
 pub fn Space.locate(self, values: [F64]) -> Place? {
