@@ -1,6 +1,6 @@
 stet 55 sha384:26ddffcae810c9e652173bd82c143449b901fbec22662ef3d37be99e9c436ea6b13803723d2f2c6d0cbd96cded67af8a
 
-// The program can only reach the campaign's folder.
+// The program can only reach the campaign's folder, and the file that `estimate` is given.
 limits src/main.stet
   may edit args
   only src/folder may use files

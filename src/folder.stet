@@ -131,6 +131,9 @@ fn read_result(path: Path) -> Reading {
   results.parse(contents)
 }
 
+// The one file that's read from outside the folder. With no path, it's standard input.
+pub fn read_input(path: Path?) -> List<u8> { io.reader_or_stdin(path).read_all() }
+
 fn list_name(batch: Size) -> Text { "batch-{batch.zero_pad(4)}.csv" }
 
 fn draft_path(dir: Path, batch: Size) -> Path { "{dir}/.{list_name(batch)}" }

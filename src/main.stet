@@ -1,10 +1,13 @@
 import cli
+import error
 import io
 import system
 import ./campaign { Campaign, Count, Policy }
 import ./folder { Arrivals }
 import ./ledger { Ozone }
 import ./planner
+import ./queries
+import ./readout
 import ./results
 import ./space { Space }
 import ./summary
@@ -15,10 +18,11 @@ import ./verdict { Goal, Tolerance }
 data Options { command: Command }
 
 type Command =
-  | init(dir: cli.File, Init)    // start a campaign in the folder DIR
-  | next(dir: cli.File, Next)    // read new results, and write the next job list
-  | status(dir: cli.File)        // say where the campaign stands, and change nothing
+  | init(dir: cli.File, Init)  // start a campaign in the folder DIR
+  | next(dir: cli.File, Next)  // read new results, and write the next job list
+  | status(dir: cli.File)  // say where the campaign stands, and change nothing
   | set(dir: cli.File, Changes)  // change the budget or another setting
+  | estimate(dir: cli.File, file: cli.FileOrDash)  // print ozone at the conditions in a CSV file
 
 type Patience = Duration where it > 0s, "has to be more than 0s"
 
@@ -138,6 +142,21 @@ fn status(dir: Path) -> u8 {
   warn_about(arrivals, campaign)
 }
 
+fn estimate(dir: Path, file: cli.FileOrDash) -> u8 {
+  claim never uses files except [files.read]
+
+  var campaign = load(dir)
+  (arrivals, _) = catch_up(dir, edit campaign, Clock.now())
+  contents = folder.read_input(file.path())
+  asked = queries.parse(contents, campaign.space.axes) catch problem {
+    source: LogLine = if file.path() is some(path) { "{path}" } else { "standard input" }
+    fail error.other("{source}: {problem}")
+  }
+
+  Stdout.write(readout.estimates(campaign, asked))
+  warn_about(arrivals, campaign)
+}
+
 fn set(dir: Path, changes: Changes) -> u8 {
   _lock = folder.lock(dir)
   var campaign = load(dir)
@@ -188,6 +207,7 @@ fn run(command: Command) -> u8 {
     :next(dir, options) => next(dir.path(), options)
     :status(dir) => status(dir.path())
     :set(dir, changes) => set(dir.path(), changes)
+    :estimate(dir, file) => estimate(dir.path(), file)
   }
 }
 

@@ -3,6 +3,7 @@ import server/scenarios {
   CommandResult, check_all_or_nothing, check_concurrent, main_host, move_clock, read_file,
   remove_file, run_command, write_file,
 }
+import ./grid { Point }
 
 const init_command =
   "init c --axis nox=1:100:log --axis voc=0:80 --grid 3 --budget 20 --tolerance 1 --batch 9"
@@ -351,6 +352,7 @@ table Concurrent | arguments: Str {
   next           | "next c"
   set            | "set c --budget 9"
   status         | "status c"
+  estimate       | "estimate c sites.csv"
 }
 
 test "two commands at once act as if one ran after the other" with scenarios {
@@ -358,6 +360,7 @@ test "two commands at once act as if one ran after the other" with scenarios {
   second = each(Concurrent.all)
   with_campaign(() => {
     answer_first_batch(curved)
+    write_file("sites.csv", "nox,voc\n10,40\n5,5\n")
     check_concurrent(first.arguments, second.arguments, reads: ["status c"])
   })
 }
@@ -760,5 +763,208 @@ test "whatever fails, status says to wait only for jobs that the lab has" with s
     }
 
     expect report.ends_with("of the map\n{advice}")
+  })
+}
+
+// Runs a test's commands on a record with a coarse grid of 3 points. `settings` and each job's
+// outcome are JSON.
+fn with_record(settings: Str, batches: [List<(Point, Text)>], scene: fn()) {
+  var jobs = List<Text>(), latest = Map<Point, Int>()
+  for index, batch in batches {
+    for (point, outcome) in batch {
+      retry = if latest.get(point) is some(original) { "\"retry_of\":{original}," } else { "" }
+      latest[point] = jobs.size
+      jobs.push(
+        "\{\"point\":{point},\"batch\":{index + 1},\"issued_at\":\"2026-01-05T09:00:00Z\","
+          + "{retry}\"outcome\":{outcome}}"
+      )
+    }
+  }
+
+  scenarios.run(main, autostart: false, () => {
+    write_file("c/results/.keep", "")
+    write_file(
+      "c/campaign.json",
+      "\{{settings},\"coarse_points\":3,\"budget\":40,\"jobs\":[{jobs.join(",")}]}\n",
+    )
+    scene()
+  })
+}
+
+fn policy_json(goal: Str) -> Text {
+  "\"policy\":\{\"goal\":{goal},\"batch_size\":25,\"lost_after\":3153600000,\"attempts\":3}"
+}
+
+fn finished(ozone: Int) -> Text { "\{\"finished\":{ozone}}" }
+
+// One settled region, with a log axis and no threshold.
+fn with_settled_map(scene: fn()) {
+  settings = `"axes":[{"name":"nox","low":0,"high":8,"is_log":false},`
+    + `{"name":"voc","low":1,"high":10000,"is_log":true}],"depth":2,"splits":[],`
+    + policy_json(`{"tolerance":3}`)
+  numbers = [10, 20, 30, 30, 40, 52, 50, 60, 70]
+  coarse: List<(Point, Text)> =
+    List.filled_by(9, at => ([at / 3 * 4, at % 3 * 4, 0], finished(numbers[at])))
+  with_record(settings, [coarse], scene)
+}
+
+// Three regions, with two failures, two jobs out, and one result that the record doesn't have yet.
+fn with_unfinished_map(scene: fn()) {
+  settings = `"axes":[{"name":"nox","low":0,"high":8,"is_log":false},`
+    + `{"name":"voc","low":0,"high":8,"is_log":false}],"depth":2,`
+    + `"splits":[{"region":0,"axis":0},{"region":1,"axis":1}],`
+    + policy_json(`{"tolerance":3,"threshold":50}`)
+  (waiting, failed): (Text, Text) = (`"waiting"`, `{"failed":"failed: stiff"}`)
+  batches: List<List<(Point, Text)>> = [
+    List.filled_by(9, at => {
+      ([at / 3 * 4, at % 3 * 4, 0], if at == 8 { failed } else { finished([10, 30, 70][at / 3]) })
+    }),
+    [
+      ([2, 0, 0], finished(20)),
+      ([2, 4, 0], finished(20)),
+      ([2, 8, 0], finished(20)),
+      ([6, 0, 0], waiting),
+      ([6, 4, 0], finished(46)),
+      ([6, 8, 0], finished(62)),
+    ],
+    [
+      ([4, 2, 0], waiting),
+      ([6, 2, 0], waiting),
+      ([8, 2, 0], finished(70)),
+      ([4, 6, 0], finished(30)),
+      ([6, 6, 0], failed),
+      ([8, 6, 0], finished(70)),
+    ],
+  ]
+
+  with_record(settings, batches, () => {
+    write_file("c/results/0016-bed6e1.txt", "32\n")
+    scene()
+  })
+}
+
+// Three axes. The first job's result came after its retry went out, and the last's is cut short.
+fn with_solid_map(scene: fn()) {
+  settings = `"axes":[{"name":"nox","low":1,"high":10,"is_log":true},`
+    + `{"name":"voc","low":0,"high":80,"is_log":false},`
+    + `{"name":"kelvin","low":280,"high":320,"is_log":false}],"depth":1,"splits":[],`
+    + policy_json(`{"tolerance":3}`)
+  coarse: List<(Point, Text)> = List.filled_by(27, at => {
+    (x, y, z) = (at / 9 * 2, at / 3 % 3 * 2, at % 3 * 2)
+    ([x, y, z], if at == 0 { `"lost"` } else { finished(20 + 2 * x + y * z) })
+  })
+
+  with_record(settings, [coarse, [([0, 0, 0], `"waiting"`)]], () => {
+    write_file("c/results/0001-9e374e.txt", "28\n")
+    write_file("c/results/0027-9b98bf.txt", "9")
+    scene()
+  })
+}
+
+test "estimate adds three columns to a file's rows" with scenarios {
+  with_settled_map(() => {
+    write_file(
+      "sites.csv",
+      """
+        site,voc,nox
+        "Hill, north",100,4.0
+        farm,10,2
+        port,1000,6
+        edge,1e4,5
+        high,100,8.5
+        zero,0,4
+
+        """,
+    )
+    expect run_command("estimate c sites.csv") == CommandResult {
+      stdout: """
+        site,voc,nox,estimate,basis,region
+        "Hill, north",100,4.0,40,simulated,settled
+        farm,10,2,25,interpolated,settled
+        port,1000,6,55.5,interpolated,settled
+        edge,1e4,5,56.5,interpolated,settled
+        high,100,8.5,,none,outside
+        zero,0,4,,none,outside
+
+        """,
+    }
+  })
+}
+
+test "estimate works around failures and jobs that are out, and saves nothing" with scenarios {
+  with_unfinished_map(() => {
+    before = text_of("c/campaign.json")
+    input = "nox,voc\n1,1\n3,1\n4,1\n4,2\n5,1\n6,2\n5,4\n5,5\n6,6\n8,5\n8,7\n4,7\n"
+    expect run_command("estimate c -", input) == CommandResult {
+      stdout: """
+        nox,voc,estimate,basis,region
+        1,1,15,interpolated,settled
+        3,1,25,interpolated,settled
+        4,1,31,interpolated,awaiting
+        4,2,32,simulated,awaiting
+        5,1,40,interpolated,awaiting
+        6,2,50,interpolated,awaiting
+        5,4,38,interpolated,awaiting
+        5,5,,none,crossing
+        6,6,,none,crossing
+        8,5,70,interpolated,crossing
+        8,7,,none,crossing
+        4,7,30,interpolated,crossing
+
+        """,
+    }
+
+    expect text_of("c/campaign.json") == before and read_file("c/.lock") is none
+  })
+}
+
+test "estimate reads three axes, and warns as status does" with scenarios {
+  with_solid_map(() => {
+    write_file(
+      "q.csv",
+      "kelvin,nox,voc\r\n280,1,0\r\n300,3.16227766017,40\r\n\r\n290,1.77827941004,20\r\n"
+        + "315,10,50\r\n279,1,0",
+    )
+    outcome = run_command("estimate c q.csv")
+    expect outcome.stdout == """
+      kelvin,nox,voc,estimate,basis,region
+      280,1,0,28,simulated,awaiting
+      300,3.16227766017,40,28,simulated,awaiting
+      290,1.77827941004,20,24,interpolated,awaiting
+      315,10,50,36.75,interpolated,awaiting
+      279,1,0,,none,outside
+
+      """
+    expect outcome.exit_code == 1 and outcome.stderr.contains("can't use")
+    expect outcome.stderr == run_command("status c").stderr
+  })
+}
+
+test "a result is written in full, and an interpolated number with 12 digits" with scenarios {
+  with_campaign(() => {
+    answer_first_batch(List.filled(9, "41.123456789012345\n"))
+    expect run_command("next c").exit_code == 0
+    expect run_command("estimate c -", "nox,voc\n10,40\n10,41\n").stdout.lines()[1..] == [
+      "10,40,{rows_of("c/runs.csv")[4][4]},simulated,settled",
+      "10,41,41.123456789,interpolated,settled",
+    ]
+  })
+}
+
+test "bad input stops estimate before it prints anything" with scenarios {
+  with_settled_map(() => {
+    expect run_command("estimate c -", "nox,voc\n2,10\n3,NaN\n")
+      == refusal("standard input: line 3: voc isn't a finite number")
+    expect run_command("estimate c q.csv") == refusal(`"q.csv": no such file or folder`)
+    write_file("q.csv", "nox,voc\n2,10,3\n")
+    expect run_command("estimate c q.csv")
+      == refusal(`"q.csv": line 2 doesn't have as many cells as the header`)
+  })
+}
+
+test "estimate names an axis that its input lacks" with scenarios {
+  with_solid_map(() => {
+    expect run_command("estimate c -", "nox,voc\n2,10\n")
+      == refusal("standard input: the header doesn't name the axis kelvin")
   })
 }
