@@ -123,15 +123,18 @@ pub fn Space.bounds(self) -> Region {
 
 // The value of each condition at a point, as it's written in a job list.
 pub fn Space.conditions(self, point: Point) -> List<Text> {
-  List.filled_by(@axes.size, index => {
-    write_number(@axes[index].value_at(F64(point[index]) / F64(@steps)))
-  })
+  List.filled_by(@axes.size, index => @condition_at(index, F64(point[index])))
+}
+
+// The same for one axis, at a position that may be between steps.
+pub fn Space.condition_at(self, index: Size, position: F64) -> Text {
+  write_number(@axes[index].value_at(position / F64(@steps)))
 }
 
 pub fn write_number(value: F64) -> Text { printf.format_double(value, 'g', written_digits) }
 
 // The number that's read back once this one has been written.
-pub fn as_written(value: F64) -> F64 {
+fn as_written(value: F64) -> F64 {
   write_number(value).to_float() else panic("only finite numbers are written")
 }
 
