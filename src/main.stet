@@ -23,6 +23,7 @@ type Command =
   | status(dir: cli.File)  // say where the campaign stands, and change nothing
   | set(dir: cli.File, Changes)  // change the budget or another setting
   | estimate(dir: cli.File, file: cli.FileOrDash)  // print ozone at the conditions in a CSV file
+  | crossings(dir: cli.File, Crossings)  // print where ozone crosses the threshold
 
 type Patience = Duration where it > 0s, "has to be more than 0s"
 
@@ -54,8 +55,13 @@ data Changes {
   where threshold is none or not no_threshold,
     "--threshold and --no-threshold contradict each other"
 
+data Crossings {
+  level: Ozone?,  // a level to use in place of the threshold
+}
+
 Options is cli.Cli { command as "COMMAND" }
 Init is cli.Cli { axes as "--axis AXIS" }
+Crossings is cli.Cli { level as "--level N" }
 
 // The record is only replaced by a command that locked it and then loaded it, so two runs can't
 // both build on the same one.
@@ -157,6 +163,17 @@ fn estimate(dir: Path, file: cli.FileOrDash) -> u8 {
   warn_about(arrivals, campaign)
 }
 
+fn crossings(dir: Path, options: Crossings) -> u8 {
+  claim never uses files except [files.read]
+
+  var campaign = load(dir)
+  (arrivals, _) = catch_up(dir, edit campaign, Clock.now())
+  level = (options.level else campaign.policy.goal.threshold)
+    else fail error.other("the campaign has no threshold, so give a level with --level")
+  Stdout.write(readout.level_crossings(campaign, level))
+  warn_about(arrivals, campaign)
+}
+
 fn set(dir: Path, changes: Changes) -> u8 {
   _lock = folder.lock(dir)
   var campaign = load(dir)
@@ -208,6 +225,7 @@ fn run(command: Command) -> u8 {
     :status(dir) => status(dir.path())
     :set(dir, changes) => set(dir.path(), changes)
     :estimate(dir, file) => estimate(dir.path(), file)
+    :crossings(dir, options) => crossings(dir.path(), options)
   }
 }
 

@@ -353,9 +353,11 @@ table Concurrent | arguments: Str {
   set            | "set c --budget 9"
   status         | "status c"
   estimate       | "estimate c sites.csv"
+  crossings      | "crossings c --level 5"
 }
 
 test "two commands at once act as if one ran after the other" with scenarios {
+  set_time_limit(120s)
   first = each(Concurrent.all)
   second = each(Concurrent.all)
   with_campaign(() => {
@@ -966,5 +968,80 @@ test "estimate names an axis that its input lacks" with scenarios {
   with_solid_map(() => {
     expect run_command("estimate c -", "nox,voc\n2,10\n")
       == refusal("standard input: the header doesn't name the axis kelvin")
+  })
+}
+
+test "crossings lists a level, and needs one if there's no threshold" with scenarios {
+  with_settled_map(() => {
+    expect run_command("crossings c --level 40") == CommandResult {
+      stdout: """
+        nox,voc,along,from,to,region
+        4,100,nox,0,4,settled
+        1.81818181818,10000,nox,0,4,settled
+        6,1,nox,4,8,settled
+        4,100,voc,1,100,settled
+
+        """,
+    }
+
+    expect run_command("crossings c --level -5")
+      == CommandResult { stdout: "nox,voc,along,from,to,region\n" }
+    expect run_command("crossings c")
+      == refusal("the campaign has no threshold, so give a level with --level")
+    refused = run_command("crossings c --level {each("nan", "inf", "high")}")
+    expect refused.exit_code == 2 and refused.stdout == "" and refused.stderr.contains("--level")
+  })
+}
+
+test "crossings lists the threshold while jobs are out, unless it's given a level" with scenarios {
+  with_unfinished_map(() => {
+    expect run_command("crossings c") == CommandResult {
+      stdout: """
+        nox,voc,along,from,to,region
+        6,0,nox,4,8,awaiting
+        5.89473684211,2,nox,4,8,awaiting
+        5.25,8,nox,4,6,crossing
+        6.33333333333,4,nox,6,8,awaiting
+
+        """,
+    }
+
+    expect run_command("crossings c --level 15").stdout.lines()[1..]
+      == ["1,0,nox,0,2,settled", "1,4,nox,0,2,settled", "1,8,nox,0,2,settled"]
+  })
+}
+
+test "a crossing that's printed on a border has the border's status" with scenarios {
+  with_unfinished_map(() => {
+    expect run_command("crossings c --level 29.9999999").stdout.lines()[1]
+      == "3.99999998,0,nox,2,4,settled"
+    expect run_command("crossings c --level 29.9999999999999").stdout.lines()[1]
+      == "4,0,nox,2,4,awaiting"
+  })
+}
+
+test "estimate and crossings read a restored campaign as status does" with scenarios {
+  // Until `next` splits the region again, the point that's taken back is in no pair.
+  (command, first_row) = each(
+    ("estimate c -", "3.16227766017,0,2,simulated,awaiting"),
+    ("crossings c --level 1", "1.29154966501,40,nox,1,10,awaiting"),
+  )
+  with_campaign(() => {
+    backup = text_of("c/campaign.json")
+    answer_first_batch(curved)
+    expect run_command("next c").exit_code == 0
+    for job in rows_of("c/jobs/batch-0002.csv") {
+      write_file("c/{job[3]}", if job[1..3] == ["3.16227766017", "0"] { "2\n" } else { "2" })
+    }
+
+    write_file("c/campaign.json", backup)
+    write_file("c/results/notes", "")
+    outcome = run_command(command, "nox,voc\n3.16227766017,0\n")
+    expect outcome.exit_code == 1 and outcome.stderr == run_command("status c").stderr
+    expect outcome.stderr.starts_with("nextruns: took back 6 jobs from runs.csv\n")
+    expect outcome.stdout.lines()[1] == first_row and text_of("c/campaign.json") == backup
+
+    write_file("c/campaign.json", "\{")
+    expect run_command(command) == run_command("status c")
   })
 }

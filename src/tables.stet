@@ -4,7 +4,7 @@ import ./campaign { Campaign, Surveyed }
 import ./ledger { Job }
 import ./results
 
-fn axis_names(campaign: Campaign) -> List<Text> { campaign.space.axes.map(axis => axis.name) }
+pub fn axis_names(campaign: Campaign) -> List<Text> { campaign.space.axes.map(axis => axis.name) }
 
 fn retried_job(campaign: Campaign, job: Job) -> Text {
   if job.retry_of is some(original) { results.job_name(campaign, original) } else { "" }
