@@ -16,7 +16,8 @@ None.
 10. A silent job isn't called lost until the lab has had its list for the whole of `--lost-after`,
     apart from the limit of restoring that README.md gives.
 11. While runs.csv is intact, restoring any earlier campaign.json forgets no job that the lab was
-    given: each counts toward the budget, and no point is requested again except as a recorded retry.
+    given: each counts toward the budget, and no point is requested again except as a recorded
+    retry.
 12. A job that's taken back has a number only if it finished with exactly that number.
 13. `init` never starts a campaign on results that were already in its folder.
 14. An estimate comes only from finished simulations, and lies within their range, rounding apart. A
@@ -28,7 +29,8 @@ None.
 ## Other rules that a user would notice
 - A batch holds retries first, then points that regions still lack, and then new splits.
 - A split isn't begun unless the budget can pay for all of its points, so a few jobs may go unspent.
-- `status` doesn't blame the budget when the splits that are left need no new job, as after a restore.
+- `status` doesn't blame the budget when the splits that are left need no new job, as after a
+  restore.
 - The budget can't be set below the coarse grid's size, or below the jobs already issued.
 - A region can be split while some of its results are still out, if the others already call for it.
 - A finer neighbor's result on a region's border counts for that region too, and can reopen it. So
@@ -43,11 +45,13 @@ None.
   any run that's under way, which may hand the list out.
 - Jobs are taken back only if each cell of runs.csv is as the program would write it, so `40.0` for
   `40` is refused, as is a last line with no newline. Quoting, CR LF, blank lines and a byte-order
-  mark don't matter. A damaged line counts as a job, and a file that can't be opened stops the command.
+  mark don't matter. A damaged line counts as a job, and a file that can't be opened stops the
+  command.
 - They have to follow from the record: its jobs come first, with their points, batches and retries,
-  and the rest are in later batches, with no number skipped. A repeat has to retry its point's latest
-  job, which is in an earlier batch and isn't waiting.
-- runs.csv may put a recorded job back to waiting, since restoring two backups in turn can lead there.
+  and the rest are in later batches, with no number skipped. A repeat has to retry its point's
+  latest job, which is in an earlier batch and isn't waiting.
+- runs.csv may put a recorded job back to waiting, since restoring two backups in turn can lead
+  there.
 - A job that's lost after the budget is spent isn't retried, and leaves its regions unresolved.
 - A point that's been lost is given up once it has had `--attempts` jobs. `--retry-failed` retries
   those too, as far as the batch and the budget have room, and isn't remembered for the next run.
@@ -74,13 +78,13 @@ None.
 - A condition that equals a grid step's to 12 significant digits is on that step, even if it's just
   past the end of its axis.
 - An estimate is interpolated in a region that holds the conditions, or in a quarter (or eighth) of
-  one, borders included. The box shrinks to any face, edge or corner that they lie on. It's usable if
-  all its corners have numbers and it holds no failed point, and the narrowest is taken, along the
-  first axis, then the second, then the third.
+  one, borders included. The box shrinks to any face, edge or corner that they lie on. It's usable
+  if all its corners have numbers and it holds no failed point, and the narrowest is taken, along
+  the first axis, then the second, then the third.
 - A crossing is listed for two of one region's own points that differ along one axis only, and have
   numbers on opposite sides of the level, if no point between them has a number or is failed.
-- Rows of crossings are sorted by the pair's lower point, first axis first, and then by `along`. Their
-  `region` is what `estimate` gives for the printed conditions, whatever `--level` is.
+- Rows of crossings are sorted by the pair's lower point, first axis first, and then by `along`.
+  Their `region` is what `estimate` gives for the printed conditions, whatever `--level` is.
 - `estimate` accepts CR LF, blank lines (even of spaces), a byte-order mark, a missing last newline,
   and spaces around an axis's name or condition. A line that isn't UTF-8, or has a stray quote, is a
   bad line. A row that spans lines is named by its first.

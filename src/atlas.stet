@@ -1,17 +1,29 @@
 // Reads the map at any conditions: the ozone there, and how far its regions have got.
-import ./campaign { Campaign, Surveyed }
+import ./campaign { Campaign, Surveyed, has_result }
 import ./grid { Cell, Point, Region }
 import ./ledger { Ozone, Samples }
 import ./patch { Patch }
 import ./space { Place }
 import ./verdict { Status }
 
-// What's worked out once, for any number of lookups. A failed point has no number, and its latest
-// job failed.
+// What's worked out once, for any number of lookups.
 pub type Atlas { survey: List<Surveyed>, samples: Samples, failed_points: List<Point> }
+  claim every point in @failed_points { @samples.get(point) is some(:failed(_)) }
+  claim every point, outcome in @samples {
+    if outcome is :failed(_) { @failed_points.has(point) }
+  }
 
 pub fn Atlas.new(campaign: Campaign) -> Atlas {
   proved require campaign.is_whole()
+
+  claim result.survey == campaign.survey() and identical(result.samples, campaign.ledger.samples())
+
+  // A point counts as failed exactly when its latest job failed, and none of its jobs has finished.
+  claim every point, position in campaign.ledger.latest {
+    (result.samples.get(point) is some(:failed(_)))
+      == (campaign.ledger.jobs[position].outcome is :failed(_)
+        and not has_result(campaign.ledger.jobs, point))
+  }
 
   samples = campaign.ledger.samples()
   failed_points = samples.keys().filter(point => samples[point] is :failed(_))
@@ -22,7 +34,67 @@ pub type Estimate = simulated(Ozone) | interpolated(Ozone) | unknown
 
 pub data Answer { estimate: Estimate, status: Status }
 
+// Each corner has a number, and no point in the box or on its border is failed.
+spec fn is_sound(box: Region, samples: Samples) -> Bool {
+  every corner in box.corners() { samples.get(corner) is some(:finished(_)) }
+    and not any point, outcome in samples { box.contains(point) and outcome is :failed(_) }
+}
+
+// The number is between the lowest and the highest of the corners' numbers.
+spec fn is_within_range(ozone: F64, box: Region, samples: Samples) -> Bool {
+  any corner: Point {
+    box.is_corner(corner) and samples.get(corner) is some(:finished(low)) and low <= ozone
+  }
+    and any corner: Point {
+      box.is_corner(corner) and samples.get(corner) is some(:finished(high)) and ozone <= high
+    }
+}
+
 pub fn Atlas.look_up(self, place: Place) -> Answer {
+  spec cell = place.cell
+
+  // The status is that of a region that touches the conditions, and no other's is listed before it.
+  claim any entry in @survey { entry.region.holds(cell) and entry.status == result.status }
+  claim every entry in @survey {
+    if entry.region.holds(cell) { Int(result.status) <= Int(entry.status) }
+  }
+
+  // So it's never settled while one of them isn't.
+  claim if result.status is :settled {
+    every entry in @survey {
+      if entry.region.holds(cell) { entry.status is :settled }
+    }
+  }
+
+  // A point that has a number gets it, and nothing else is called simulated.
+  claim if cell.low == cell.high and @samples.get(cell.low) is some(:finished(ozone)) {
+    result.estimate == :simulated(ozone)
+  } else {
+    result.estimate is not :simulated(_)
+  }
+
+  // Any other estimate lies among the results at the corners of a box around the conditions.
+  claim if result.estimate is :interpolated(ozone) {
+    any box: Region {
+      box.holds(cell) and is_sound(box, @samples) and is_within_range(ozone, box, @samples)
+    }
+  }
+
+  // A failed point never gets one.
+  claim if cell.low == cell.high and @samples.get(cell.low) is some(:failed(_)) {
+    result.estimate is :unknown
+  }
+
+  // There's none only if no region there, and no quarter, can give one.
+  claim if result.estimate is :unknown {
+    every entry in @survey {
+      if entry.region.holds(cell) {
+        not is_sound(entry.region.shrunk_to(cell), @samples)
+          and not is_sound(entry.region.quarter_around(cell).shrunk_to(cell), @samples)
+      }
+    }
+  }
+
   touching = @survey.filter(entry => entry.region.holds(place.cell))
   Answer { estimate: @estimate(touching, place), status: first_status(touching) }
 }
@@ -49,6 +121,11 @@ fn boxes_around(touching: [Surveyed], cell: Cell) -> List<Region> {
 }
 
 fn Atlas.narrowest_usable(self, boxes: [Region]) -> Region? {
+  claim if result is some(chosen) { boxes.has(chosen) and is_sound(chosen, @samples) }
+  claim every box in boxes {
+    if is_sound(box, @samples) { result is some(chosen) and widths(chosen) <= widths(box) }
+  }
+
   var narrowest: Region? = none
   for box in boxes {
     if (narrowest is not some(best) or widths(box) < widths(best)) and @is_usable(box) {
@@ -62,6 +139,8 @@ fn Atlas.narrowest_usable(self, boxes: [Region]) -> Region? {
 fn widths(box: Region) -> (Int, Int, Int) { (box.width(0), box.width(1), box.width(2)) }
 
 fn Atlas.is_usable(self, box: Region) -> Bool {
+  claim result == is_sound(box, @samples)
+
   box.corners().all(corner => @samples.get(corner) is some(:finished(_)))
     and not @failed_points.any(point => box.contains(point))
 }

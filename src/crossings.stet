@@ -6,15 +6,37 @@ import ./space { Space }
 // Interpolation meets the level `fraction` of the way from the pair's lower point to its higher.
 pub data Crossing { from: Point, to: Point, along: AxisIndex, fraction: F64 }
 
+spec fn Crossing.straddles(self, samples: Samples, level: Ozone) -> Bool {
+  every other in 0..3 { other == @along or @from[other] == @to[other] }
+    and samples.get(@from) is some(:finished(first))
+    and samples.get(@to) is some(:finished(second))
+    and (first < level <= second or second < level <= first)
+}
+
+spec fn Crossing.is_within_one(self, regions: [Region]) -> Bool {
+  any region in regions { region.is_own_point(@from) and region.is_own_point(@to) }
+}
+
 // They're in order of their lower points, and then of their axes.
 pub fn find(regions: [Region], samples: Samples, level: Ozone) -> List<Crossing> {
+  // Each lies along one axis, between results on opposite sides of the level, at two of one
+  // region's own points.
+  claim every crossing in result { crossing.straddles(samples, level) }
+  claim every crossing in result { crossing.is_within_one(regions) }
+
   // A pair reaches across a point that's awaited or lost, but not across one of these.
   known = samples.keys().filter(point => samples[point] is :finished(_) | :failed(_))
 
   var found = List<Crossing>()
   for along in 0..3 {
+    invariant every crossing in found { crossing.straddles(samples, level) }
+    invariant every crossing in found { crossing.is_within_one(regions) }
+
     lined_up = known.sorted_by(point => (line_through(point, along), point[along]))
     for at in 1..lined_up.size {
+      invariant every crossing in found { crossing.straddles(samples, level) }
+      invariant every crossing in found { crossing.is_within_one(regions) }
+
       crossing = between(lined_up[at - 1], lined_up[at], along, samples, level) else continue
       if regions.any(region => owns_both(region, crossing)) { found.push(crossing) }
     }
@@ -30,6 +52,8 @@ fn line_through(take point: Point, along: AxisIndex) -> Point {
 }
 
 fn between(from: Point, to: Point, along: AxisIndex, samples: Samples, level: Ozone) -> Crossing? {
+  claim if result is some(crossing) { crossing.straddles(samples, level) }
+
   if line_through(from, along) != line_through(to, along) { return none }
   some(:finished(first)) = samples.get(from) else return none
   some(:finished(second)) = samples.get(to) else return none
@@ -42,6 +66,8 @@ fn between(from: Point, to: Point, along: AxisIndex, samples: Samples, level: Oz
 }
 
 fn owns_both(region: Region, crossing: Crossing) -> Bool {
+  claim result == (region.is_own_point(crossing.from) and region.is_own_point(crossing.to))
+
   // This test is only for speed.
   if not region.contains(crossing.from) { return false }
   own = region.sample_points()

@@ -113,11 +113,27 @@ pub fn Region.cell_around(self, point: Point) -> Region {
 // on a step, so a box holds the conditions exactly when it holds their cell.
 pub type Cell = Region where it.width(0) <= 1 and it.width(1) <= 1 and it.width(2) <= 1
 
-pub fn Region.holds(self, cell: Cell) -> Bool { @contains(cell.low) and @contains(cell.high) }
+pub fn Region.holds(self, cell: Cell) -> Bool {
+  // Other claims rely on this one, since conditions on a region's border touch it.
+  claim result
+    == not any axis in 0..3 { cell.low[axis] < @low[axis] or cell.high[axis] > @high[axis] }
+
+  @contains(cell.low) and @contains(cell.high)
+}
 
 // The face, edge or corner that the cell lies on, or else the whole box.
 pub fn Region.shrunk_to(self, cell: Cell) -> Region {
   require @holds(cell)
+
+  claim result.holds(cell)
+  claim every axis in 0..3 {
+    (result.low[axis], result.high[axis])
+      == if cell.width(axis) == 0 and @is_end(axis, cell.low[axis]) {
+        (cell.low[axis], cell.low[axis])
+      } else {
+        (@low[axis], @high[axis])
+      }
+  }
 
   var shrunk = self
   for axis in 0..3 {
@@ -132,6 +148,12 @@ pub fn Region.shrunk_to(self, cell: Cell) -> Region {
 // the same box.
 pub fn Region.quarter_around(self, cell: Cell) -> Region {
   require @holds(cell)
+
+  claim result.holds(cell)
+  claim every axis in 0..3 {
+    (result.low[axis], result.high[axis]) == (@low[axis], @middle(axis))
+      or (result.low[axis], result.high[axis]) == (@middle(axis), @high[axis])
+  }
 
   var quarter = self
   for axis in 0..3 {

@@ -2,14 +2,20 @@
 import ./grid { Point, Region }
 import ./ledger { Ozone, Samples }
 
-pub type Patch { cell: Region, corners: List<(Point, F64)> }
+pub type Patch { cell: Region, pub readonly corners: List<(Point, Ozone)> }
 
 pub fn Patch.of(cell: Region, samples: Samples) -> Patch? {
   // Nothing is interpolated unless every corner has a result.
   claim (result is not none)
     == every corner in cell.corners() { samples.get(corner) is some(:finished(_)) }
 
-  var corners = List<(Point, F64)>()
+  claim if result is some(patch) {
+    every (corner, ozone) in patch.corners {
+      cell.is_corner(corner) and samples.get(corner) is some(:finished(known)) and known == ozone
+    }
+  }
+
+  var corners = List<(Point, Ozone)>()
   for corner in cell.corners() {
     some(:finished(ozone)) = samples.get(corner) else return none
     corners.push((corner, ozone))
@@ -28,9 +34,12 @@ pub fn Patch.at(self, position: [F64; 3]) -> F64 {
 // The same, for a position in the box. Rounding can take the sum just past the corners' numbers,
 // and even to infinity, so this keeps it between them.
 pub fn Patch.ozone_at(self, position: [F64; 3]) -> Ozone {
+  claim @corners.any(((_, ozone)) => ozone <= result)
+    and @corners.any(((_, ozone)) => result <= ozone)
+
   numbers = @corners.map(((_, ozone)) => ozone)
   (some(lowest), some(highest)) = (numbers.min(), numbers.max()) else panic("a box has corners")
-  @at(position).clamp(lowest, highest)
+  Ozone.of(@at(position).clamp(lowest, highest)) else panic("the position is in the box")
 }
 
 fn Patch.weight(self, corner: Point, position: [F64; 3]) -> F64 {
