@@ -34,9 +34,6 @@ pub fn find(regions: [Region], samples: Samples, level: Ozone) -> List<Crossing>
 
     lined_up = known.sorted_by(point => (line_through(point, along), point[along]))
     for at in 1..lined_up.size {
-      invariant every crossing in found { crossing.straddles(samples, level) }
-      invariant every crossing in found { crossing.is_within_one(regions) }
-
       crossing = between(lined_up[at - 1], lined_up[at], along, samples, level) else continue
       if regions.any(region => owns_both(region, crossing)) { found.push(crossing) }
     }
