@@ -1,7 +1,9 @@
 # Notes
 
 ## Open questions about the spec
-None.
+- Should `--nearest` give a number to a row that's exactly on a failed point? Its ticket fills any
+  empty row inside the ranges, but doesn't name rules 2 and 14, which forbid that one. So the row
+  stays empty, with the basis `none`. Rows beside it are filled, however close they are.
 
 ## Rules that must always hold
 1. No grid point is requested twice, unless the second job is recorded as a retry of the first.
@@ -25,6 +27,9 @@ None.
 15. No row of `estimate` or `crossings` says `settled` while any region that touches its conditions
     isn't settled.
 16. Neither `estimate` nor `crossings` changes a file.
+17. A `nearest` estimate is exactly the number of some point, and no point that has a number is
+    nearer, rounding apart.
+18. `--nearest` changes no row that already had an estimate, and no row is `nearest` without it.
 
 ## Other rules that a user would notice
 - A batch holds retries first, then points that regions still lack, and then new splits.
