@@ -26,6 +26,14 @@ pub fn Region.contains(self, point: Point) -> Bool {
     and @low[2] <= point[2] <= @high[2]
 }
 
+// The smallest box that contains both this one and the point.
+pub fn Region.stretched_to(self, point: Point) -> Region {
+  Region {
+    low: [min(@low[0], point[0]), min(@low[1], point[1]), min(@low[2], point[2])],
+    high: [max(@high[0], point[0]), max(@high[1], point[1]), max(@high[2], point[2])],
+  }
+}
+
 // Each half has to have a middle that's on the grid.
 pub fn Region.can_split(self, axis: AxisIndex) -> Bool { @width(axis) >= 4 }
 
