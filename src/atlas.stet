@@ -2,18 +2,24 @@
 import ./campaign { Campaign, Surveyed, has_result }
 import ./grid { Cell, Point, Region }
 import ./ledger { Ozone, Samples }
+import ./nearest { Finder }
 import ./patch { Patch }
 import ./space { Place }
 import ./verdict { Status }
 
 // What's worked out once, for any number of lookups.
-pub type Atlas { survey: List<Surveyed>, samples: Samples, failed_points: List<Point> }
+pub type Atlas {
+  survey: List<Surveyed>,
+  samples: Samples,
+  failed_points: List<Point>,
+  finder: Finder?,  // the points that have numbers, if empty estimates are to be filled from them
+}
   claim every point in @failed_points { @samples.get(point) is some(:failed(_)) }
   claim every point, outcome in @samples {
     if outcome is :failed(_) { @failed_points.has(point) }
   }
 
-pub fn Atlas.new(campaign: Campaign) -> Atlas {
+pub fn Atlas.new(campaign: Campaign, use_nearest: Bool = false) -> Atlas {
   proved require campaign.is_whole()
 
   claim result.survey == campaign.survey() and identical(result.samples, campaign.ledger.samples())
@@ -27,10 +33,20 @@ pub fn Atlas.new(campaign: Campaign) -> Atlas {
 
   samples = campaign.ledger.samples()
   failed_points = samples.keys().filter(point => samples[point] is :failed(_))
-  Atlas { survey: campaign.survey(), samples, failed_points }
+  finder: Finder? = if use_nearest {
+    Finder(numbered_points(samples), campaign.space.steps)
+  } else {
+    none
+  }
+
+  Atlas { survey: campaign.survey(), samples, failed_points, finder }
 }
 
-pub type Estimate = simulated(Ozone) | interpolated(Ozone) | unknown
+fn numbered_points(samples: Samples) -> Set<Point> {
+  Set.of(samples.keys().filter(point => samples[point] is :finished(_)))
+}
+
+pub type Estimate = simulated(Ozone) | interpolated(Ozone) | nearest(Ozone) | unknown
 
 pub data Answer { estimate: Estimate, status: Status }
 
@@ -110,9 +126,23 @@ fn Atlas.estimate(self, touching: [Surveyed], place: Place) -> Estimate {
     return :simulated(ozone)
   }
 
-  box = @narrowest_usable(boxes_around(touching, cell)) else return :unknown
+  box = @narrowest_usable(boxes_around(touching, cell)) else return @fall_back(place)
   patch = Patch.of(box, @samples) else panic("a usable box has a number at each corner")
   :interpolated(patch.ozone_at(place.position))
+}
+
+// The estimate where nothing can be interpolated.
+fn Atlas.fall_back(self, place: Place) -> Estimate {
+  finder = @finder else return :unknown
+
+  // A failed simulation is never treated as a number, even a neighbor's.
+  if place.cell.low == place.cell.high and @samples.get(place.cell.low) is some(:failed(_)) {
+    return :unknown
+  }
+
+  point = finder.nearest(place) else return :unknown
+  :finished(ozone) = @samples[point] else panic("the finder's points have numbers")
+  :nearest(ozone)
 }
 
 fn boxes_around(touching: [Surveyed], cell: Cell) -> List<Region> {

@@ -51,6 +51,18 @@ test "a failed point stays a hole until it's retried, and a late result fills it
   expect estimate_at(campaign, 2.0, 0.0) == :interpolated(3.5)
 }
 
+test "the nearest number goes to a failed point only once it's retried" {
+  var campaign = bowl([([16, 16, 0], :failed(""))])
+  corner = campaign.space.locate([16.0, 16.0]) else panic("it's inside")
+  expect Atlas(campaign, use_nearest: true).look_up(corner).estimate == :unknown
+  campaign.ledger.issue([16, 16, 0], 2, Moment.epoch())
+  retry = campaign.ledger.jobs.size - 1
+  campaign.ledger.record(retry, each(:waiting, :lost))
+  expect Atlas(campaign, use_nearest: true).look_up(corner).estimate == :nearest(144.0 + 256.0)
+  campaign.ledger.record(retry, :failed(""))
+  expect Atlas(campaign, use_nearest: true).look_up(corner).estimate == :unknown
+}
+
 test "on a border, the finer region's points are used" {
   var campaign = bowl([([8, 2, 0], :finished(68.0))])
   expect estimate_at(campaign, 8.0, 1.0) == :interpolated(64.0 + 4.0)

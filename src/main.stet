@@ -18,11 +18,12 @@ import ./verdict { Goal, Tolerance }
 data Options { command: Command }
 
 type Command =
-  | init(dir: cli.File, Init)  // start a campaign in the folder DIR
-  | next(dir: cli.File, Next)  // read new results, and write the next job list
-  | status(dir: cli.File)  // say where the campaign stands, and change nothing
+  | init(dir: cli.File, Init)    // start a campaign in the folder DIR
+  | next(dir: cli.File, Next)    // read new results, and write the next job list
+  | status(dir: cli.File)        // say where the campaign stands, and change nothing
   | set(dir: cli.File, Changes)  // change the budget or another setting
-  | estimate(dir: cli.File, file: cli.FileOrDash)  // print ozone at the conditions in a CSV file
+  // print ozone at the conditions in a CSV file
+  | estimate(dir: cli.File, file: cli.FileOrDash, Estimate)
   | crossings(dir: cli.File, Crossings)  // print where ozone crosses the threshold
 
 type Patience = Duration where it > 0s, "has to be more than 0s"
@@ -54,6 +55,10 @@ data Changes {
 }
   where threshold is none or not no_threshold,
     "--threshold and --no-threshold contradict each other"
+
+data Estimate {
+  nearest: Bool,  // fill empty estimates from the nearest result, except at failed points
+}
 
 data Crossings {
   level: Ozone?,  // a level to use in place of the threshold
@@ -148,7 +153,7 @@ fn status(dir: Path) -> u8 {
   warn_about(arrivals, campaign)
 }
 
-fn estimate(dir: Path, file: cli.FileOrDash) -> u8 {
+fn estimate(dir: Path, file: cli.FileOrDash, options: Estimate) -> u8 {
   claim never uses files except [files.read]
 
   var campaign = load(dir)
@@ -159,7 +164,7 @@ fn estimate(dir: Path, file: cli.FileOrDash) -> u8 {
     fail error.other("{source}: {problem}")
   }
 
-  Stdout.write(readout.estimates(campaign, asked))
+  Stdout.write(readout.estimates(campaign, asked, use_nearest: options.nearest))
   warn_about(arrivals, campaign)
 }
 
@@ -224,7 +229,7 @@ fn run(command: Command) -> u8 {
     :next(dir, options) => next(dir.path(), options)
     :status(dir) => status(dir.path())
     :set(dir, changes) => set(dir.path(), changes)
-    :estimate(dir, file) => estimate(dir.path(), file)
+    :estimate(dir, file, options) => estimate(dir.path(), file, options)
     :crossings(dir, options) => crossings(dir.path(), options)
   }
 }

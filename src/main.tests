@@ -1045,3 +1045,168 @@ test "estimate and crossings read a restored campaign as status does" with scena
     expect run_command(command) == run_command("status c")
   })
 }
+
+// One region, 8 steps wide, whose jobs are all out. The jobs at `retried` are out a second time.
+fn with_awaited_map(axis_count: Int, retried: [Point], scene: fn()) {
+  axes = [
+    `{"name":"nox","low":0,"high":8,"is_log":false}`,
+    `{"name":"voc","low":1,"high":10000,"is_log":true}`,
+    `{"name":"kelvin","low":280,"high":320,"is_log":false}`,
+  ]
+  settings = `"axes":[`
+    + axes[..axis_count].join(",")
+    + `],"depth":2,"splits":[],`
+    + policy_json(`{"tolerance":100}`)
+  points = grid.coarse_regions(axis_count, 1, 8)[0].sample_points()
+  coarse: List<(Point, Text)> =
+    points.map(point => (point, if retried.has(point) { `"lost"` } else { `"waiting"` }))
+  with_record(settings, [coarse, retried.map(point => (point, `"waiting"`))], scene)
+}
+
+test "--nearest fills nothing until a simulation has finished" with scenarios {
+  with_awaited_map(2, retried: [], () => {
+    expect run_command("estimate c - --nearest", "nox,voc\n4,100\n1,5\n9,100\n") == CommandResult {
+      stdout: """
+        nox,voc,estimate,basis,region
+        4,100,,none,awaiting
+        1,5,,none,awaiting
+        9,100,,none,outside
+
+        """,
+    }
+  })
+}
+
+test "--nearest fills the empty rows inside the ranges, and changes no other" with scenarios {
+  with_awaited_map(2, retried: [], () => {
+    write_file("c/results/0001-e0363d.txt", "10\n")
+    write_file("c/results/0004-46b723.txt", "20\n")
+    write_file("c/results/0003-9eebff.txt", "30.123456789012344\n")
+    write_file("c/results/0009-c8c2bc.txt", "90\n")
+    write_file("c/results/0008-1954bc.txt", "lost\n")
+    input = "nox,voc\n0,1\n1,1\n1,5\n1,500\n8,1\n8,100\n7.5,3000\n8.5,10000\n4,0\n"
+    expect run_command("estimate c - --nearest", input) == CommandResult {
+      stdout: """
+        nox,voc,estimate,basis,region
+        0,1,10,simulated,awaiting
+        1,1,12.5,interpolated,awaiting
+        1,5,10,nearest,awaiting
+        1,500,30.123456789012344,nearest,awaiting
+        8,1,20,nearest,awaiting
+        8,100,90,nearest,awaiting
+        7.5,3000,90,nearest,awaiting
+        8.5,10000,,none,outside
+        4,0,,none,outside
+
+        """,
+    }
+
+    expect run_command("estimate c -", input) == CommandResult {
+      stdout: """
+        nox,voc,estimate,basis,region
+        0,1,10,simulated,awaiting
+        1,1,12.5,interpolated,awaiting
+        1,5,,none,awaiting
+        1,500,,none,awaiting
+        8,1,,none,awaiting
+        8,100,,none,awaiting
+        7.5,3000,,none,awaiting
+        8.5,10000,,none,outside
+        4,0,,none,outside
+
+        """,
+    }
+  })
+}
+
+test "--nearest fills the hole around a failed point, but not the point itself" with scenarios {
+  with_awaited_map(2, retried: [], () => {
+    write_file("c/results/0001-e0363d.txt", "10\n")
+    write_file("c/results/0002-4175b3.txt", "15\n")
+    write_file("c/results/0003-9eebff.txt", "30.123456789012344\n")
+    write_file("c/results/0004-46b723.txt", "20\n")
+    write_file("c/results/0005-51d4c1.txt", "failed: the solver diverged\n")
+    write_file("c/results/0006-568070.txt", "60\n")
+    write_file("c/results/0007-5881c9.txt", "-0.5\n")
+    write_file("c/results/0008-1954bc.txt", "70\n")
+    write_file("c/results/0009-c8c2bc.txt", "90\n")
+    input = "nox,voc\n3,100\n4.5,100\n4,200\n7,2\n2,10\n6,10\n6,1000\n2,1\n"
+    expect run_command("estimate c - --nearest", input) == CommandResult {
+      stdout: """
+        nox,voc,estimate,basis,region
+        3,100,15,nearest,failed
+        4.5,100,70,nearest,failed
+        4,200,60,nearest,failed
+        7,2,-0.5,nearest,failed
+        2,10,10,nearest,failed
+        6,10,20,nearest,failed
+        6,1000,60,nearest,failed
+        2,1,15,interpolated,failed
+
+        """,
+    }
+
+    at_failure = "nox,voc\n4,100\n4.000000000001,100\n4.00000000001,100\n"
+    expect run_command("estimate --nearest c -", at_failure).stdout.lines()[1..] == [
+      "4,100,,none,failed",
+      "4.000000000001,100,,none,failed",
+      "4.00000000001,100,70,nearest,failed",
+    ]
+  })
+}
+
+test "--nearest uses a late result until its retry's arrives, and warns as usual" with scenarios {
+  with_awaited_map(2, retried: [[4, 4, 0]], () => {
+    write_file("c/results/0001-e0363d.txt", "10\n")
+    write_file("c/results/0005-51d4c1.txt", "40\n")
+    expect run_command("estimate c - --nearest", "nox,voc\n5,200\n1,2\n4,100\n") == CommandResult {
+      stdout: """
+        nox,voc,estimate,basis,region
+        5,200,40,nearest,awaiting
+        1,2,10,nearest,awaiting
+        4,100,40,simulated,awaiting
+
+        """,
+    }
+
+    write_file("c/results/0010-51d4c1.txt", "44\n")
+    write_file("c/results/0009-c8c2bc.txt", "90")
+    input = "nox,voc\n5,200\n7.5,9000\n"
+    outcome = run_command("estimate c - --nearest", input)
+    expect outcome.stdout.lines()[1..]
+      == ["5,200,44,nearest,awaiting", "7.5,9000,44,nearest,awaiting"]
+    expect outcome.exit_code == 1 and outcome.stderr.contains("newline")
+    expect outcome.stderr == run_command("estimate c -", input).stderr
+  })
+}
+
+test "--nearest measures along three axes" with scenarios {
+  with_awaited_map(3, retried: [], () => {
+    write_file("c/results/0001-b243b4.txt", "10\n")
+    write_file("c/results/0003-d1d6a8.txt", "12\n")
+    write_file("c/results/0014-73109b.txt", "50\n")
+    write_file("c/results/0019-0cc2d7.txt", "30\n")
+    input =
+      "nox,voc,kelvin\n0,1,300\n0,1,301\n4,100,281\n" + "4,1,280\n5,1,295\n8,10000,320\n4,100,321\n"
+    expect run_command("estimate c - --nearest", input) == CommandResult {
+      stdout: """
+        nox,voc,kelvin,estimate,basis,region
+        0,1,300,11,interpolated,awaiting
+        0,1,301,11.05,interpolated,awaiting
+        4,100,281,50,nearest,awaiting
+        4,1,280,20,interpolated,awaiting
+        5,1,295,50,nearest,awaiting
+        8,10000,320,50,nearest,awaiting
+        4,100,321,,none,outside
+
+        """,
+    }
+  })
+}
+
+test "the help describes --nearest" with scenarios {
+  scenarios.run(main, autostart: false, () => {
+    help = run_command("estimate --help").stdout
+    expect help.lines().any(line => line.contains("--nearest") and line.contains("empty estimates"))
+  })
+}

@@ -206,7 +206,7 @@ fn try_seed(seed: u64) -> List<Text> {
 
   expected =
     asked.rows.map(row => "{row.cells[0]},{plain.estimate(row.values)},{plain.region(row.values)}")
-  expect rows_of(readout.estimates(campaign, asked)) == expected
+  expect rows_of(readout.estimates(campaign, asked, use_nearest: false)) == expected
   expected
 }
 

@@ -8,10 +8,10 @@ import ./queries { Queries }
 import ./space
 import ./tables
 
-pub fn estimates(campaign: Campaign, asked: Queries) -> Text {
+pub fn estimates(campaign: Campaign, asked: Queries, use_nearest: Bool) -> Text {
   proved require campaign.is_whole()
 
-  atlas = Atlas(campaign)
+  atlas = Atlas(campaign, use_nearest)
   var writer = csv.Writer.for_programs(',', line_ending: :lf)
   writer.write_row(asked.header + ["estimate", "basis", "region"])
   for row in asked.rows {
@@ -53,6 +53,7 @@ fn estimate_cells(answer: Answer?) -> List<Text> {
   match answer?.estimate {
     some(:simulated(ozone)) => ["{ozone}", "simulated"]
     some(:interpolated(ozone)) => [space.write_number(ozone), "interpolated"]
+    some(:nearest(ozone)) => ["{ozone}", "nearest"]
     some(:unknown) | none => ["", "none"]
   }
 }

@@ -169,8 +169,8 @@ fn Axis.nearest_step(self, value: F64, steps: Step) -> Step {
   low
 }
 
-// Where some conditions lie. `position` is in steps, and is only for interpolation, since rounding
-// may put it on a border that the conditions are just off.
+// Where some conditions lie. `position` is in steps, and is only for interpolation and distances,
+// since rounding may put it on a border that the conditions are just off.
 pub data Place { cell: Cell, position: [F64; 3] }
 
 // Takes a finite value for each axis. Returns none if one is outside its axis's range.
