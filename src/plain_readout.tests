@@ -98,6 +98,19 @@ fn Plain.estimate(self, at: [F64]) -> Text {
   ",none"
 }
 
+fn Plain.estimate_or_nearest(self, at: [F64]) -> Text {
+  usual = @estimate(at)
+  if usual != ",none" or @region(at) == "outside" or @failed.any(point => point == at) {
+    return usual
+  }
+
+  nearest = @numbers.min_by(((point, _)) => {
+    (List.filled_by(at.size, axis => (point[axis] - at[axis]).powi(2)).sum(), copy point)
+  })
+
+  if nearest is some((_, ozone)) { "{ozone},nearest" } else { usual }
+}
+
 fn with_value(point: [F64], axis: Size, value: F64) -> List<F64> {
   List.filled_by(point.size, index => if index == axis { value } else { point[index] })
 }
@@ -187,7 +200,7 @@ fn draw_condition(edit rng: random.Rng) -> F64 {
 
 fn rows_of(printed: Str) -> List<Text> { printed.lines()[1..].map(line => "{line}") }
 
-// Compares both commands' rows, and returns those of `estimate`.
+// Compares both commands' rows, and returns those of `estimate`, without `--nearest` and with it.
 fn try_seed(seed: u64) -> List<Text> {
   var rng = random.new(seed)
   campaign = draw_campaign(edit rng)
@@ -207,14 +220,19 @@ fn try_seed(seed: u64) -> List<Text> {
   expected =
     asked.rows.map(row => "{row.cells[0]},{plain.estimate(row.values)},{plain.region(row.values)}")
   expect rows_of(readout.estimates(campaign, asked, use_nearest: false)) == expected
-  expected
+  filled = asked.rows.map(row => {
+    "{row.cells[0]},{plain.estimate_or_nearest(row.values)},{plain.region(row.values)}"
+  })
+
+  expect rows_of(readout.estimates(campaign, asked, use_nearest: true)) == filled
+  expected + filled
 }
 
 test "estimates and crossings agree with plain ones" (seed: u64) { _ = try_seed(seed) }
 
 test "they agree on every basis, in regions that are settled or not" {
   rows = List.filled_by(100, seed => try_seed(u64(seed))).flat_map(lines => lines)
-  for basis in ["simulated", "interpolated", "none"] {
+  for basis in ["simulated", "interpolated", "nearest", "none"] {
     for status in ["awaiting", "rough", "unsampled", "failed"] {
       expect rows.any(row => row.ends_with(",{basis},{status}"))
     }

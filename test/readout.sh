@@ -37,3 +37,31 @@ cat line.csv | "$PROGRAM" estimate c - > both.csv
 awk -F, 'NR > 1 {
   if ($6 != $9 || ($6 == "settled" && ($7 < 69.999999 || $7 > 70.000001))) { print $0; exit 1 }
 } END { if (NR < 100) exit 1 }' both.csv
+
+# Now most results are corrected to failures, which leaves a wide hole for --nearest to fill.
+awk -F, 'NR > 1 && $2 > 3 {
+  file = "c/results/" $1 ".txt"
+  print "failed" > file
+  close(file)
+}' c/runs.csv
+"$PROGRAM" estimate c sites.csv > holed.csv
+started=$(date +%s)
+"$PROGRAM" estimate c sites.csv --nearest > filled.csv
+test $(($(date +%s) - started)) -lt 30
+
+# Every empty row is filled, and nothing else changes.
+test "$(grep -c ',nearest,' filled.csv)" -eq "$(grep -c ',none,' holed.csv)"
+test "$(grep -c ',nearest,' filled.csv)" -gt 70000
+sed 's/[^,]*,nearest,/,none,/' filled.csv | cmp holed.csv -
+
+# A sample of those rows have the number that a look at every finished run gives.
+awk -F, 'NR == FNR {
+  if ($4 == "finished" && $2 <= 3) { runs++; nox[runs] = $2; voc[runs] = $3; ozone[runs] = $5 }
+  next
+} $5 == "nearest" && FNR % 200 == 0 {
+  for (run = 1; run <= runs; run++) {
+    distance = log($3 / nox[run]) ^ 2 + log($1 / voc[run]) ^ 2
+    if (run == 1 || distance < least) { least = distance; expected = ozone[run] }
+  }
+  if ($4 != expected) { print "not the nearest: " $0; exit 1 }
+}' c/runs.csv filled.csv
