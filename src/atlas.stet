@@ -19,10 +19,17 @@ pub type Atlas {
     if outcome is :failed(_) { @failed_points.has(point) }
   }
 
+  claim if @finder is some(finder) {
+    every point: Point {
+      finder.has(point) == (@samples.get(point) is some(:finished(_)))
+    }
+  }
+
 pub fn Atlas.new(campaign: Campaign, use_nearest: Bool = false) -> Atlas {
   proved require campaign.is_whole()
 
   claim result.survey == campaign.survey() and identical(result.samples, campaign.ledger.samples())
+  claim (result.finder is not none) == use_nearest
 
   // A point counts as failed exactly when its latest job failed, and none of its jobs has finished.
   claim every point, position in campaign.ledger.latest {
@@ -89,10 +96,19 @@ pub fn Atlas.look_up(self, place: Place) -> Answer {
     result.estimate is not :simulated(_)
   }
 
-  // Any other estimate lies among the results at the corners of a box around the conditions.
+  // An interpolated estimate lies among the results at the corners of a box around the conditions.
   claim if result.estimate is :interpolated(ozone) {
     any box: Region {
       box.holds(cell) and is_sound(box, @samples) and is_within_range(ozone, box, @samples)
+    }
+  }
+
+  // A nearest one is exactly the number of the nearest point that has one.
+  claim if result.estimate is :nearest(ozone) {
+    @finder is some(finder) and any point: Point {
+      finder.is_nearest(point, place)
+        and @samples.get(point) is some(:finished(its))
+        and identical(its, ozone)
     }
   }
 
@@ -101,8 +117,14 @@ pub fn Atlas.look_up(self, place: Place) -> Answer {
     result.estimate is :unknown
   }
 
-  // There's none only if no region there, and no quarter, can give one.
-  claim if result.estimate is :unknown {
+  // With a finder, any other place does, unless no point has a number.
+  claim if @finder is not none and result.estimate is :unknown {
+    (cell.low == cell.high and @samples.get(cell.low) is some(:failed(_)))
+      or every point: Point { @samples.get(point) is not some(:finished(_)) }
+  }
+
+  // It's empty, or the nearest number, only if no region there, and no quarter, can give one.
+  claim if result.estimate is :unknown | :nearest(_) {
     every entry in @survey {
       if entry.region.holds(cell) {
         not is_sound(entry.region.shrunk_to(cell), @samples)
@@ -113,6 +135,15 @@ pub fn Atlas.look_up(self, place: Place) -> Answer {
 
   touching = @survey.filter(entry => entry.region.holds(place.cell))
   Answer { estimate: @estimate(touching, place), status: first_status(touching) }
+}
+
+// `--nearest` changes no status, and no estimate that there already was.
+pub proof fn nearest_only_fills_gaps(atlas: Atlas, place: Place) {
+  spec plain = Atlas { ..atlas, finder: none }
+  claim if plain.look_up(place) returns usual and atlas.look_up(place) returns filled {
+    filled.status == usual.status
+      and (usual.estimate is :unknown or identical(filled.estimate, usual.estimate))
+  }
 }
 
 // Where regions meet, the status is the one that regions.csv lists first.
