@@ -62,7 +62,6 @@ fn Target.squared_gap(self, box: Region, axis: AxisIndex) -> i128 {
   prove every point: Point {
     if box.contains(point) { gap * gap <= @squared_offset(point, axis) }
   } by {
-    prove low <= point[axis] * @ticks_per_step <= high
     square_grows(gap, point[axis] * @ticks_per_step - @ticks[axis])
   }
 
