@@ -1,5 +1,4 @@
 // Finds which of some points is nearest to any conditions, along a straight line in steps.
-import arrays
 import ./grid { AxisIndex, Point, Region, Step }
 import ./space { Place }
 
@@ -15,7 +14,8 @@ data Target { ticks: [Int; 3], ticks_per_step: Int } where ticks_per_step > 0
 
 fn Target.new(place: Place, steps: Step) -> Target {
   ticks_per_step = ticks_per_axis / steps
-  ticks = arrays.map([0, 1, 2], axis => ticks_along(place, axis, ticks_per_step))
+  var ticks = [0, 0, 0]
+  for axis in 0..3 { ticks[axis] = ticks_along(place, axis, ticks_per_step) }
   Target { ticks, ticks_per_step }
 }
 
