@@ -74,3 +74,71 @@ Earlier tickets accepted these, and they're still as described:
   no warning. If its list was held back at the backup, the jobs were retried at once.
 - Restoring with no runs.csv handed out batch-0001.csv again.
 - One failure at the center of the default grid blocks the whole map.
+
+## 2027-01-08, at 7f2ada3
+A second review of the same code, which looked where the first didn't. Two more bugs, both in
+map.svg. Their numbers carry on from the first review's.
+
+### What was tried
+All of it was on the built program, and gave the right answer unless it's listed below.
+- Looking at map.svg, and comparing its colors with `estimate` at 240,000 places in 80 campaigns
+  with failures and losses. It was drawn by a small script, so the layout of its text wasn't seen.
+- 1,600 runs of `next` in which file operations failed, each in turn, as on a full or stale disk,
+  half of them just after a restore. No result was lost, and each list went out once.
+- Whether splits waste jobs. The order of the axes didn't change the number of jobs, and an axis
+  that ozone doesn't depend on cost only its coarse levels. Units near 1e-9 and 1e13 worked too.
+- 300 restores with extreme numbers, and with failure notes that had CRs, quotes, bytes that aren't
+  UTF-8, or megabytes of text. runs.csv came back the same.
+- Odd folder names, pipes, a group's umask, and extreme settings.
+- 100,000 jobs, and restoring them (25 s each); and 20,000 jobs of which half had failed.
+
+Neither review tried a real power loss, a network disk, or two users.
+
+### Bug 3: with three axes, the map paints ozone over failed points
+Input:
+1. `nextruns init c --axis x=0:8 --axis y=0:8 --axis z=0:8 --depth 1 --budget 500 --tolerance 3`
+2. Run `next` until it issues nothing, which takes 275 jobs. Answer `failed` where z is 4 and x is
+   odd, `50` where z is 0 and x is 2 or 6, and `40` everywhere else.
+3. Look at the panel "Ozone, interpolated at z = 4" in c/map.svg.
+
+Right answer: the gray of "no estimate" at and around the failed points, which are 20 of that
+plane's 45. By rule 2 in NOTES.md a failure is never treated as a number, and README.md says that
+this goes for drawing the map. `estimate` gives `none` at those points, and gave it at each of 1,000
+random places in the plane. If the failures are at z=0 instead, that panel is all gray.
+
+What it did: the whole panel has the color for 40, with no gap. Only the panel of regions beside it
+shows that anything failed.
+
+It's common with the default grid and depth. With the demo's formula and 3% of jobs failing, it
+happened in 23 of 40 campaigns with three axes, to 63 of the 148 failed points in the middle row's
+plane. It wasn't seen in the other rows. With two axes every failed point had some gray beside it,
+though the map still colored 8% of the places where `estimate` gave `none`.
+
+### Bug 4: on a fine grid, the map's dots hide the regions that are unresolved
+Input: `nextruns init c --axis x=0:8 --axis y=0:8 --depth 6 --budget 3000 --tolerance 3 --batch
+500`. Run `next` until it issues nothing, which takes 1,209 jobs. Answer `80` where x + y > 3, and
+`40` elsewhere. Look at the right panel of c/map.svg.
+
+Right answer: a purple line of the 97 regions that the summary and the legend call "too sharp for
+the finest step". SPEC.md asks for "a map showing what remains unresolved".
+
+What it did: the panel has no purple at all, and the only status to be seen in it is "settled". The
+black dots for finished jobs cover all 97 regions, and the settled ones beside them alike, so
+zooming in can't help. At `--depth 5` about a fifth of the purple shows, and at `--depth 4` most.
+
+### For the owner to decide
+These may be deliberate, but could hurt a user. Each was seen.
+- **Another campaign's backup is accepted, and its results replace this one's.** Give two campaigns
+  the same `init`, as for two chemical mechanisms. Copy the finished one's campaign.json over that
+  of the other, whose nine jobs are all out. `next` says "Every region is settled", with no warning.
+- **`next` in cron can spend the budget while nobody submits its lists.** README.md says "With no
+  news it issues nothing, so it's safe in cron", but silence counts as news. With three axes and no
+  results, it issued 375 jobs of a budget of 400, with all 15 lists still in jobs/. That was with a
+  short `--lost-after`, and would take a month at the default.
+- **The advice for a lost campaign.json leads to starting over.** `next` says to run `init`, which
+  says to move runs.csv and the results away. Neither mentions README.md's way to recover them.
+- **A result file can't be a link to another folder of the same campaign,** such as ../work/out.
+  It's reported as "access is denied", with advice to edit package.stet. NOTES.md only rules out a
+  link that leaves the campaign's folder.
+- **`next` can't run on a disk without `flock`,** as some clusters' disks are. With that call made
+  to fail, it stops with a clear error. README.md doesn't say that it's needed.
