@@ -3,10 +3,18 @@ import ./lab { answer_waiting, next_points, run_to_end, small_campaign }
 
 fn drawn(campaign: Campaign) -> Text { draw(campaign, campaign.survey()) }
 
-fn ozone_picture(campaign: Campaign) -> Text {
+fn ozone_picture(campaign: Campaign, row: Int = 0) -> Text {
   svg = drawn(campaign)
-  (_, some(rest)) = svg.cut_text("crispEdges") else panic("there's no picture")
+  rest = svg.split_text("crispEdges").get(row + 1) else panic("there's no picture")
   rest.cut_text("</g>").0
+}
+
+// Each axis goes from 0 to 8, and the tolerance is 3.
+fn campaign_to_depth(axis_count: Int, depth: Int) -> Campaign {
+  axes = ["x=0:8", "y=0:8", "z=0:8"].first_items(axis_count).map(text => space.parse_axis(text))
+  var campaign = Campaign(Space(axes, 5, depth), small_campaign().policy, 3000)
+  campaign.policy.goal.tolerance = 3.0
+  campaign
 }
 
 test "a failure is marked, and isn't on the color scale" {
@@ -25,6 +33,19 @@ test "a failure is marked, and isn't on the color scale" {
 
   expect drawn(campaign).contains(marker(0.0, 400.0, :failed("")).text())
   expect drawn(campaign).contains(box(0, 398, 100, 2, no_estimate_color).text())
+}
+
+test "a coarse region doesn't paint over the failures of a finer one below it" {
+  var campaign = campaign_to_depth(axis_count: 3, depth: 1)
+  run_to_end(edit campaign, (x, _, z) => {
+    if z == 4.0 and [1.0, 3.0, 5.0, 7.0].has(x) { return :failed("") }
+    :finished(if z == 0.0 and [2.0, 6.0].has(x) { 50.0 } else { 40.0 })
+  })
+
+  expect campaign.ledger.jobs.count(job => job.outcome is :failed(_)) == 20
+  picture = ozone_picture(campaign, row: 2)
+  expect picture.count("width='400' height='2' fill='{no_estimate_color}'") == 200
+  expect picture.count("<rect") == 200
 }
 
 test "a late result is in the ozone picture, whether its retry is out, failed or lost" {
