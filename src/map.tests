@@ -1,12 +1,14 @@
+import random
+import ./atlas { Atlas }
 import ./grid { Split }
-import ./lab { answer_waiting, next_points, run_to_end, small_campaign }
+import ./lab { answer_waiting, draw_campaign, next_points, run_to_end, small_campaign }
 
 fn drawn(campaign: Campaign) -> Text { draw(campaign, campaign.survey()) }
 
-fn ozone_picture(campaign: Campaign, row: Int = 0) -> Text {
-  svg = drawn(campaign)
-  rest = svg.split_text("crispEdges").get(row + 1) else panic("there's no picture")
-  rest.cut_text("</g>").0
+fn ozone_pictures(campaign: Campaign) -> List<Text> {
+  pictures = drawn(campaign).split_text("crispEdges").map(rest => "{rest.cut_text("</g>").0}")
+  expect pictures.size > 1
+  pictures[1..]
 }
 
 // Each axis goes from 0 to 8, and the tolerance is 3.
@@ -43,9 +45,70 @@ test "a coarse region doesn't paint over the failures of a finer one below it" {
   })
 
   expect campaign.ledger.jobs.count(job => job.outcome is :failed(_)) == 20
-  picture = ozone_picture(campaign, row: 2)
+  picture = ozone_pictures(campaign)[2]
   expect picture.count("width='400' height='2' fill='{no_estimate_color}'") == 200
   expect picture.count("<rect") == 200
+}
+
+fn attribute(element: Str, name: Str) -> Text? {
+  (_, rest) = element.cut_text(" {name}='")
+  "{(try rest).cut('\'').0}"
+}
+
+fn number(element: Str, name: Str) -> F64 {
+  attribute(element, name)?.to_float() else panic("{element} has no {name}")
+}
+
+// A rectangle that was read from the SVG, in pixels from its panel's top left corner.
+data Rect { x: F64, y: F64, width: F64, height: F64, fill: Text? }
+
+fn read_rect(element: Str) -> Rect {
+  Rect {
+    x: number(element, "x"),
+    y: number(element, "y"),
+    width: number(element, "width"),
+    height: number(element, "height"),
+    fill: attribute(element, "fill"),
+  }
+}
+
+fn Rect.covers(self, x: F64, y: F64) -> Bool { @x <= x <= @x + @width and @y <= y <= @y + @height }
+
+// The colors that `estimate` allows at some conditions. There's a choice only on a grid line, or
+// where rounding could decide between two bands.
+fn allowed_colors(campaign: Campaign, atlas: Atlas, scale: Scale, at: [F64; 3]) -> List<Text> {
+  var colors = List<Text>()
+  for (right, up) in [(-1e-8, -1e-8), (-1e-8, 1e-8), (1e-8, -1e-8), (1e-8, 1e-8)] {
+    values = [at[0] + right, at[1] + up, at[2]]
+    place = campaign.space.locate(values[..campaign.space.axes.size]) else panic("it's inside")
+    if atlas.look_up(place).estimate is :interpolated(ozone) {
+      for rounding in [-1e-6, 1e-6] { colors.push(scale.color(ozone + rounding)) }
+    } else {
+      colors.push(no_estimate_color)
+    }
+  }
+
+  colors
+}
+
+test "each tile shows what estimate gives at its middle" (seed: u64) {
+  var rng = random.new(seed)
+  campaign = draw_campaign(edit rng)
+  atlas = Atlas(campaign)
+  scale = color_scale(campaign.ledger.samples()) else {
+    expect not drawn(campaign).contains("crispEdges")
+    return
+  }
+
+  for row, picture in ozone_pictures(campaign) {
+    rects = picture.split_text("<rect").list()[1..].map(element => read_rect(element))
+    z = 16.0 * F64(row) / F64(campaign.space.coarse_points - 1)
+    for _ in 0..200 {
+      (x, y) = (F64(2 * rng.below(200) + 1), F64(2 * rng.below(200) + 1))
+      shown = rects.last_where(rect => rect.covers(x, y))?.fill else panic("a tile is missing")
+      expect allowed_colors(campaign, atlas, scale, [x / 25.0, 16.0 - y / 25.0, z]).has(shown)
+    }
+  }
 }
 
 test "a late result is in the ozone picture, whether its retry is out, failed or lost" {
@@ -57,7 +120,7 @@ test "a late result is in the ozone picture, whether its retry is out, failed or
   expect next_points(edit late) == [[0, 0, 0]]
   late.ledger.record(0, :finished(0.0))
   late.ledger.record(25, each(:waiting, :failed(""), :lost))
-  expect ozone_picture(late) == ozone_picture(prompt)
+  expect ozone_pictures(late) == ozone_pictures(prompt)
 }
 
 test "the threshold is drawn where it's crossed" {

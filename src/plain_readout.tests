@@ -3,9 +3,7 @@
 // steps here.
 import random
 import ./campaign { Campaign }
-import ./grid { Split }
-import ./lab { small_campaign }
-import ./ledger { Outcome }
+import ./lab { draw_campaign }
 import ./queries { Queries, Query }
 import ./readout
 import ./space
@@ -146,46 +144,6 @@ fn Plain.crossing(self, from: [F64], axis: Size, end: F64, level: F64) -> Text? 
   at = with_value(from, axis, meets)
   conditions = at.map(value => space.write_number(value)).join(",")
   "{conditions},{["x", "y", "z"][axis]},{from[axis]},{end},{@region(at)}"
-}
-
-fn draw_outcome(edit rng: random.Rng, setbacks: Int, ozone: Int) -> Outcome {
-  match rng.below(setbacks) {
-    0 => :waiting
-    1 => :failed("")
-    2 => :lost
-    3 => :finished(F64(ozone + rng.below(9)))
-    else => :finished(F64(ozone))
-  }
-}
-
-// A plane with bumps, gaps, retries and late results, on regions that are split at random. Some
-// splits are left out, as they are after a restore. The numbers are whole, so ties occur.
-fn draw_campaign(edit rng: random.Rng) -> Campaign {
-  axis_count = 2 + rng.below(2)
-  var campaign = small_campaign(axis_count: axis_count, coarse_points: 3 + 2 * rng.below(2))
-  var mesh = copy campaign.mesh
-  (kept, setbacks) = (rng.below(12), [6, 20, 200][rng.below(3)])
-  for count in 0..rng.below(12) {
-    split = Split { region: rng.below(mesh.regions.size), axis: rng.below(axis_count) }
-    if mesh.allows(split) { mesh.split(split) }
-    if count < kept { campaign.mesh = mesh }
-  }
-
-  for point in Set.of(mesh.regions.flat_map(region => region.sample_points())) {
-    if rng.below(setbacks) == 0 { continue }
-    ozone = 10 + point[0] + 2 * point[1] - point[2] / 2
-    first = campaign.ledger.jobs.size
-    for _ in 0..if rng.below(5) == 0 { 2 } else { 1 } {
-      campaign.ledger.issue(point, 1, Moment.epoch())
-      campaign.ledger.record(campaign.ledger.jobs.size - 1, :lost)
-    }
-
-    for position in first..campaign.ledger.jobs.size {
-      campaign.ledger.record(position, draw_outcome(edit rng, setbacks, ozone))
-    }
-  }
-
-  campaign
 }
 
 // These are often on a border, and sometimes outside. Being quarters, they make no arithmetic
