@@ -30,6 +30,7 @@
 17. A `nearest` estimate is exactly the number of some point, and no point that has a number is
     nearer, rounding apart.
 18. `--nearest` changes no row that already had an estimate, and no row is `nearest` without it.
+19. The map shows no ozone where `estimate` gives none, to within a tile.
 
 ## Other rules that a user would notice
 - A batch holds retries first, then points that regions still lack, and then new splits.
@@ -76,6 +77,7 @@
   isn't followed.
 - Conditions are written with 12 digits, so `init` refuses a grid whose finest steps differ by less
   than a part in a billion. A log axis is divided and interpolated in the logarithm.
+- A tile whose middle is exactly on a grid line shows the estimate just to one side of it.
 - With three axes, the map has a row for each coarse level of the third. Its right panel shows the
   whole slab around that level, with unresolved regions drawn over settled ones.
 - For `estimate` and `crossings`, a failed point is one with no number, whose latest job failed. So

@@ -1,6 +1,6 @@
 // Reads the map at any conditions: the ozone there, and how far its regions have got.
 import ./campaign { Campaign, Surveyed, has_result }
-import ./grid { Cell, Point, Region }
+import ./grid { Cell, Point, Region, Step }
 import ./ledger { Ozone, Samples }
 import ./nearest { Finder }
 import ./patch { Patch }
@@ -9,8 +9,8 @@ import ./verdict { Status }
 
 // What's worked out once, for any number of lookups.
 pub type Atlas {
-  survey: List<Surveyed>,
-  samples: Samples,
+  pub readonly survey: List<Surveyed>,
+  pub readonly samples: Samples,
   failed_points: List<Point>,
   finder: Finder?,  // the points that have numbers, if empty estimates are to be filled from them
 }
@@ -181,6 +181,26 @@ fn boxes_around(touching: [Surveyed], cell: Cell) -> List<Region> {
     + touching.map(entry => entry.region.shrunk_to(cell))
 }
 
+// Every box that `look_up` may try between the grid lines of a plane, in the order that it prefers
+// them. `level` is the plane's step along the third axis.
+pub fn Atlas.boxes_across(self, level: Step) -> List<Region> {
+  var boxes = Set<Region>()
+  for entry in @survey {
+    (low, high) = (entry.region.low, entry.region.high)
+    if not (low[2] <= level <= high[2]) { continue }
+
+    // The cells of one quarter all have the same boxes, so the one in its corner will do.
+    for x in [low[0], high[0] - 1] {
+      for y in [low[1], high[1] - 1] {
+        cell = Region { low: [x, y, level], high: [x + 1, y + 1, level] }
+        boxes.extend(boxes_around([entry], cell))
+      }
+    }
+  }
+
+  boxes.keys().sorted_by(box => widths(box))
+}
+
 fn Atlas.narrowest_usable(self, boxes: [Region]) -> Region? {
   claim if result is some(chosen) { boxes.has(chosen) and is_sound(chosen, @samples) }
   claim every box in boxes {
@@ -199,7 +219,7 @@ fn Atlas.narrowest_usable(self, boxes: [Region]) -> Region? {
 
 fn widths(box: Region) -> (Int, Int, Int) { (box.width(0), box.width(1), box.width(2)) }
 
-fn Atlas.is_usable(self, box: Region) -> Bool {
+pub fn Atlas.is_usable(self, box: Region) -> Bool {
   claim result == is_sound(box, @samples)
 
   box.corners().all(corner => @samples.get(corner) is some(:finished(_)))

@@ -1,3 +1,4 @@
+import ./atlas { Atlas }
 import ./lab { run_to_end, small_campaign }
 import ./ledger { Outcome }
 import ./map
@@ -36,7 +37,7 @@ test "every report shows each job that's waiting" (retries: Retries, is_3d: Bool
   survey = campaign.survey()
   words = summary.describe(campaign, survey, Moment.epoch())
   rows = tables.regions(campaign, survey)
-  picture = map.draw(campaign, survey)
+  picture = map.draw(campaign, Atlas(campaign))
 
   awaiting = campaign.mesh.regions.filter(region => waiting.any(point => region.contains(point)))
   expect words.contains(" {awaiting.size}  awaiting results") == (waiting.size > 0)

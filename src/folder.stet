@@ -3,6 +3,7 @@
 import error
 import io
 import system
+import ./atlas { Atlas }
 import ./campaign { Campaign }
 import ./map
 import ./restore { Runs }
@@ -162,10 +163,10 @@ pub fn commit(dir: Path, campaign: Campaign, has_new_batch: Bool) {
 
   io.save(record_path(dir), saved.encode(campaign))
 
-  survey = campaign.survey()
+  atlas = Atlas(campaign)
   io.save(runs_path(dir), tables.runs(campaign))
-  io.save("{dir}/regions.csv", tables.regions(campaign, survey))
-  io.save(map_path(dir), map.draw(campaign, survey))
+  io.save("{dir}/regions.csv", tables.regions(campaign, atlas.survey))
+  io.save(map_path(dir), map.draw(campaign, atlas))
 }
 
 // The batches that are recorded, but whose lists haven't gone out.

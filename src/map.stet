@@ -2,6 +2,7 @@
 // conditions get a row for each of the coarse grid's levels of the third.
 import markup
 import printf
+import ./atlas { Atlas }
 import ./campaign { Campaign, Surveyed }
 import ./grid { Point, Step }
 import ./ledger { Outcome, Samples }
@@ -43,10 +44,10 @@ table status_color(status: Status) -> Str {
   :settled   => "#edf6ec"
 }
 
-pub fn draw(campaign: Campaign, survey: [Surveyed]) -> Text {
-  samples = campaign.ledger.samples()
+pub fn draw(campaign: Campaign, atlas: Atlas) -> Text {
+  survey = atlas.survey
   progress = campaign.ledger.progress()
-  scale = color_scale(samples)
+  scale = color_scale(atlas.samples)
   layers = layers_of(campaign.space)
   names = campaign.space.axes.map(axis => axis.name).join(", ")
   var parts: List<Html> = [
@@ -59,7 +60,7 @@ pub fn draw(campaign: Campaign, survey: [Surveyed]) -> Text {
 
   for row, layer in layers {
     y = first_row_y + row * row_height
-    parts.push(moved(left_panel_x, y, ozone_panel(campaign, samples, layer, scale)))
+    parts.push(moved(left_panel_x, y, ozone_panel(campaign, atlas, layer, scale)))
     parts.push(moved(right_panel_x, y, status_panel(campaign, survey, progress, layer)))
   }
 
@@ -123,16 +124,10 @@ fn ozone_legend(scale: Scale?, goal: Goal) -> List<Html> {
   parts
 }
 
-fn ozone_panel(campaign: Campaign, samples: Samples, layer: Layer, scale: Scale?) -> List<Html> {
+fn ozone_panel(campaign: Campaign, atlas: Atlas, layer: Layer, scale: Scale?) -> List<Html> {
   var parts: List<Html> = [box(0, 0, panel, panel, no_estimate_color)]
   if scale is some(range) {
-    estimates = surface.estimate(
-      campaign.mesh.regions,
-      samples,
-      campaign.space.steps,
-      layer.level,
-      panel / tile,
-    )
+    estimates = surface.estimate(atlas, campaign.space.steps, layer.level, panel / tile)
     parts.push(bands(estimates, range))
     parts.push(threshold_line(estimates, campaign.policy.goal))
   }

@@ -1,9 +1,8 @@
 import random
-import ./atlas { Atlas }
 import ./grid { Split }
 import ./lab { answer_waiting, draw_campaign, next_points, run_to_end, small_campaign }
 
-fn drawn(campaign: Campaign) -> Text { draw(campaign, campaign.survey()) }
+fn drawn(campaign: Campaign) -> Text { draw(campaign, Atlas(campaign)) }
 
 fn ozone_pictures(campaign: Campaign) -> List<Text> {
   pictures = drawn(campaign).split_text("crispEdges").map(rest => "{rest.cut_text("</g>").0}")

@@ -2,7 +2,7 @@ import ./campaign { Campaign }
 import ./lab { answer_waiting, next_points, run_to_end, small_campaign }
 
 fn surface_of(campaign: Campaign, level: Step, side: Int) -> Surface {
-  estimate(campaign.mesh.regions, campaign.ledger.samples(), 16, level, side)
+  estimate(Atlas(campaign), 16, level, side)
 }
 
 test "a refined plane is drawn exactly, at any size" {
