@@ -1046,6 +1046,66 @@ test "estimate and crossings read a restored campaign as status does" with scena
   })
 }
 
+const fifteen_runs = """
+  job,x,y,status,ozone,batch,issued_at,retry_of,note
+  0001-a66d8f,0,0,finished,0,1,2026-01-05T09:00:00.123456Z,,
+  0002-5b07da,0,2,finished,0,1,2026-01-05T09:00:00.123456Z,,
+  0003-ea9dfb,0,4,finished,0,1,2026-01-05T09:00:00.123456Z,,
+  0004-664e6d,2,0,finished,20,1,2026-01-05T09:00:00.123456Z,,
+  0005-cf21ab,2,2,finished,20,1,2026-01-05T09:00:00.123456Z,,
+  0006-d8d2ca,2,4,finished,20,1,2026-01-05T09:00:00.123456Z,,
+  0007-8f809d,4,0,finished,40,1,2026-01-05T09:00:00.123456Z,,
+  0008-b82bd5,4,2,finished,70,1,2026-01-05T09:00:00.123456Z,,
+  0009-36291f,4,4,finished,40,1,2026-01-05T09:00:00.123456Z,,
+  0010-e49449,1,0,finished,10,2,2026-01-06T09:00:00.123456Z,,
+  0011-f70f15,1,2,finished,10,2,2026-01-06T09:00:00.123456Z,,
+  0012-3033a0,1,4,finished,10,2,2026-01-06T09:00:00.123456Z,,
+  0013-176010,3,0,finished,30,2,2026-01-06T09:00:00.123456Z,,
+  0014-af691a,3,2,finished,30,2,2026-01-06T09:00:00.123456Z,,
+  0015-bf2d3f,3,4,finished,30,2,2026-01-06T09:00:00.123456Z,,
+
+  """
+
+const two_regions = "status,x_low,x_high,y_low,y_high\nrough,2,4,0,4\nsettled,0,2,0,4\n"
+const took_back_15 = "nextruns: took back 15 jobs from runs.csv\n"
+
+// Runs a test's commands on a record with no jobs. The campaign was split along x before the result
+// of 70 came, which now calls for a split along y.
+fn with_forgotten_split(scene: fn()) {
+  scenarios.run(main, autostart: false, () => {
+    settings = "--grid 3 --depth 1 --budget 15 --tolerance 3 --threshold 15"
+    expect run_command("init c --axis x=0:4 --axis y=0:4 {settings}").exit_code == 0
+    write_file("c/runs.csv", fifteen_runs)
+    write_file("c/regions.csv", two_regions)
+    scene()
+  })
+}
+
+test "a restore keeps a split that wouldn't be chosen again, and its crossings" with scenarios {
+  with_forgotten_split(() => {
+    line = """
+      x,y,along,from,to,region
+      1.5,0,x,1,2,settled
+      1.5,2,x,1,2,settled
+      1.5,4,x,1,2,settled
+
+      """
+    expect run_command("crossings c") == CommandResult { stdout: line, stderr: took_back_15 }
+    stdout = """
+      Updated 0 jobs, and issued 0.
+      Map: c/map.svg
+      Jobs: 15 issued of a budget of 15 (15 finished, 0 waiting, 0 failed, 0 lost)
+      Regions:
+            1  interpolation misses, 50.0% of the map
+            1  settled, 50.0% of the map
+      The budget can't pay for what's left. `nextruns set --budget N` raises it.
+
+      """
+    expect run_command("next c") == CommandResult { stdout, stderr: took_back_15 }
+    expect run_command("crossings c") == CommandResult { stdout: line }
+  })
+}
+
 // One region, 8 steps wide, whose jobs are all out. The jobs at `retried` are out a second time.
 fn with_awaited_map(axis_count: Int, retried: [Point], scene: fn()) {
   axes = [
