@@ -1106,6 +1106,55 @@ test "a restore keeps a split that wouldn't be chosen again, and its crossings" 
   })
 }
 
+// What the lab can read of the map as numbers.
+fn readings() -> List<Text> {
+  sites = List.filled_by(81, at => "{F64(10).pow(F64(at / 9) / 4.1)},{at % 9 * 10}\n")
+  commands: List<Text> = ["estimate c -", "crossings c --level 3", "crossings c --level 7"]
+  commands.map(command => {
+    outcome = run_command(command, "nox,voc\n{sites.join("")}")
+    expect outcome.exit_code == 0 and not outcome.stderr.contains("regions.csv")
+    outcome.stdout
+  })
+}
+
+test "whichever backups are restored, the map reads the same" (days: [Day; 4]) with scenarios {
+  set_time_limit(120s)
+  scenarios.run(main, autostart: false, () => {
+    expect run_command(init_command.replace("--budget 20", "--budget 40")).exit_code == 0
+    var lab = AuditedLab {}, backups = List<(Int, Text)>()
+    for day in days {
+      backups.push((lab.jobs.size, text_of("c/campaign.json")))
+      expect run_command("next c").exit_code == 0
+      lab.collect_lists()
+      lab.answer(day.seed)
+      expect run_command(day.visit.arguments).exit_code == 0
+      lab.collect_lists()
+
+      choice = day.restores else continue
+      before = readings()
+      older = backups.filter(((jobs, _)) => jobs < lab.jobs.size)
+      write_file("c/campaign.json", older[choice % older.size].1)
+      expect readings() == before
+    }
+  })
+}
+
+test "whatever fails, the jobs that are taken back have their regions" with scenarios {
+  set_time_limit(120s)
+  with_campaign(() => {
+    backup = text_of("c/campaign.json")
+    answer_first_batch(curved)
+    _ = simulate(() => run_command("next c"))
+    write_file("c/campaign.json", backup)
+    outcome = run_command("status c")
+    if rows_of("c/runs.csv").size > 9 {
+      expect outcome.stdout.contains(" 2  awaiting results, 100% of the map")
+    } else {
+      expect outcome.stdout.contains(" 1  interpolation misses, 100% of the map")
+    }
+  })
+}
+
 // One region, 8 steps wide, whose jobs are all out. The jobs at `retried` are out a second time.
 fn with_awaited_map(axis_count: Int, retried: [Point], scene: fn()) {
   axes = [
