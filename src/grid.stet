@@ -296,3 +296,54 @@ pub fn Mesh.split(edit self, split: Split) {
   @regions.push(upper)
   @splits.push(split)
 }
+
+// The mesh after further splits that leave exactly these regions, or none if no splits could.
+pub fn Mesh.split_into(self, wanted: [Region]) -> Mesh? {
+  claim if result is some(mesh) { are_same_regions(mesh.regions, wanted) }
+  claim if result is some(mesh) {
+    every point: Point {
+      if covers(@regions, point) { covers(mesh.regions, point) }
+    }
+  }
+
+  // `parts` has the wanted regions that lie in each of the mesh's.
+  var mesh = copy self, parts = @regions.map(region => region.parts_among(wanted)), at = 0
+  while at < mesh.regions.size {
+    region = mesh.regions[at]
+    if parts[at].has(region) {
+      at += 1
+      continue
+    }
+
+    axis = try region.axis_between(parts[at])
+    (lower, upper) = region.halves(axis)
+    mesh.split(Split { region: at, axis })
+    parts.push(upper.parts_among(parts[at]))
+    parts[at] = lower.parts_among(parts[at])
+  }
+
+  // A wanted region is left over if it overlaps or repeats another.
+  if mesh.regions.size != wanted.size or Set.of(mesh.regions) != Set.of(wanted) { return none }
+  mesh
+}
+
+pub spec fn are_same_regions(these: [Region], those: [Region]) -> Bool {
+  these.size == those.size and every region: Region { these.has(region) == those.has(region) }
+}
+
+fn Region.parts_among(self, regions: [Region]) -> List<Region> {
+  regions.filter(part => @contains(part.low) and @contains(part.high))
+}
+
+// An axis along which the region can be halved without cutting a part. Any such axis will do, since
+// cuts that go right across a region can be made in either order.
+fn Region.axis_between(self, parts: [Region]) -> AxisIndex? {
+  for axis in 0..3 {
+    if @can_split(axis)
+        and not parts.any(part => part.low[axis] < @middle(axis) < part.high[axis]) {
+      return axis
+    }
+  }
+
+  none
+}
