@@ -31,6 +31,8 @@
     nearer, rounding apart.
 18. `--nearest` changes no row that already had an estimate, and no row is `nearest` without it.
 19. The map shows no ozone where `estimate` gives none, to within a tile.
+20. While runs.csv and regions.csv are intact, taking jobs back changes no estimate and loses no
+    crossing, given the same results and settings.
 
 ## Other rules that a user would notice
 - A batch holds retries first, then points that regions still lack, and then new splits.
@@ -40,7 +42,7 @@
 - The budget can't be set below the coarse grid's size, or below the jobs already issued.
 - A region can be split while some of its results are still out, if the others already call for it.
 - A finer neighbor's result on a region's border counts for that region too, and can reopen it. So
-  can a corrected result, or a new tolerance or threshold. A split is never undone.
+  can a corrected result, or a new tolerance or threshold. Only a restore can undo a split.
 - A result that equals the threshold is above it, and a miss that equals the tolerance is allowed.
 - A region that still misses at the finest step is "too sharp", and is never settled.
 - A failure blocks every region that touches it, but isn't itself a reason to split one.
@@ -58,6 +60,9 @@
   latest job, which is in an earlier batch and isn't waiting.
 - runs.csv may put a recorded job back to waiting, since restoring two backups in turn can lead
   there.
+- Regions are taken back if halving could make them from the coarse grid, even if they lack one of
+  the backup's own splits. regions.csv's header and bounds have to be as the program would write
+  them. Its statuses, the order of its rows and a missing last newline don't matter.
 - A job that's lost after the budget is spent isn't retried, and leaves its regions unresolved.
 - A point that's been lost is given up once it has had `--attempts` jobs. `--retry-failed` retries
   those too, as far as the batch and the budget have room, and isn't remembered for the next run.

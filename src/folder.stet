@@ -1,5 +1,6 @@
 // A campaign's folder. campaign.json is the record, and the other files that are written come from
-// it. Only runs.csv is read back, in case the record has been replaced by a backup.
+// it. Only runs.csv and regions.csv are read back, in case the record has been replaced by a
+// backup.
 import error
 import io
 import system
@@ -14,6 +15,8 @@ import ./tables
 fn record_path(dir: Path) -> Path { "{dir}/campaign.json" }
 
 fn runs_path(dir: Path) -> Path { "{dir}/runs.csv" }
+
+fn regions_path(dir: Path) -> Path { "{dir}/regions.csv" }
 
 pub fn map_path(dir: Path) -> Path { "{dir}/map.svg" }
 
@@ -73,23 +76,27 @@ pub fn lock(dir: Path) -> io.Lock {
   io.lock(lock_path(dir))
 }
 
-// `taken_back` counts the jobs that runs.csv had and the record lacked.
-pub data Loaded { campaign: Campaign, taken_back: Int }
+// `taken_back` counts the jobs that runs.csv had and the record lacked. `lacks_regions` says that
+// there were some, but that their regions couldn't be taken back.
+pub data Loaded { campaign: Campaign, taken_back: Int, lacks_regions: Bool }
 
 pub fn load(dir: Path) -> Loaded {
   claim if succeeds { result.campaign.is_whole() }
 
   expect_campaign(dir)
 
-  // `commit` saves these in the other order, so one that's under way can't make the record look
-  // old.
+  // `commit` saves the record first, so it's read last. Then a commit that's under way can't make
+  // it look old, or mix new regions with old jobs.
   runs = read_runs(dir)
+  regions = read_regions(dir)
   var campaign = read_record(dir)
   taken_back = restore.take_back(edit campaign, runs) catch bad {
     fail error.other("{runs_path(dir)} lists more jobs than the record, but {bad}; {way_out}")
   }
 
-  Loaded { campaign, taken_back }
+  lacks_regions = taken_back > 0
+    and not (regions is some(contents) and restore.take_back_regions(edit campaign, contents))
+  Loaded { campaign, taken_back, lacks_regions }
 }
 
 const way_out: LogLine = "moving the file away lets the campaign go on without those jobs"
@@ -108,6 +115,11 @@ fn read_runs(dir: Path) -> Runs {
   }
 
   restore.parse(contents)
+}
+
+// A command goes on without this file, whatever keeps it from being read.
+fn read_regions(dir: Path) -> List<u8>? {
+  io.read(regions_path(dir)) catch _ { return none }
 }
 
 // What's in results/: the jobs' files, by position, and the names that belong to no job.
@@ -163,9 +175,10 @@ pub fn commit(dir: Path, campaign: Campaign, has_new_batch: Bool) {
 
   io.save(record_path(dir), saved.encode(campaign))
 
+  // The regions go before the jobs, so that any job that can be taken back has its regions.
   atlas = Atlas(campaign)
+  io.save(regions_path(dir), tables.regions(campaign, atlas.survey))
   io.save(runs_path(dir), tables.runs(campaign))
-  io.save("{dir}/regions.csv", tables.regions(campaign, atlas.survey))
   io.save(map_path(dir), map.draw(campaign, atlas))
 }
 

@@ -109,6 +109,10 @@ fn load(dir: Path) -> Campaign {
     print_error("took back {loaded.taken_back.with_noun("job", "jobs")} from runs.csv")
   }
 
+  if loaded.lacks_regions {
+    print_error("regions.csv can't be read as a whole map, so crossings may be missing")
+  }
+
   loaded.campaign
 }
 

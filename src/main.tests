@@ -559,12 +559,15 @@ const ten_runs = """
 
   """
 
+const regions_warning =
+  "nextruns: regions.csv can't be read as a whole map, so crossings may be missing\n"
+
 test "a lost record is recovered from a new one and runs.csv" with scenarios {
   scenarios.run(main, autostart: false, () => {
     expect run_command(small_init).exit_code == 0
     record = text_of("c/campaign.json")
     write_file("c/runs.csv", ten_runs)
-    stderr = "nextruns: took back 10 jobs from runs.csv\n"
+    stderr = "nextruns: took back 10 jobs from runs.csv\n{regions_warning}"
     standing = """
       Jobs: 10 issued of a budget of 20 (8 finished, 1 waiting, 0 failed, 1 lost)
       Regions:
@@ -1021,10 +1024,9 @@ test "a crossing that's printed on a border has the border's status" with scenar
 }
 
 test "estimate and crossings read a restored campaign as status does" with scenarios {
-  // Until `next` splits the region again, the point that's taken back is in no pair.
   (command, first_row) = each(
     ("estimate c -", "3.16227766017,0,2,simulated,awaiting"),
-    ("crossings c --level 1", "1.29154966501,40,nox,1,10,awaiting"),
+    ("crossings c --level 1", "1.77827941004,0,nox,1,3.16227766017,awaiting"),
   )
   with_campaign(() => {
     backup = text_of("c/campaign.json")
@@ -1103,6 +1105,54 @@ test "a restore keeps a split that wouldn't be chosen again, and its crossings" 
       """
     expect run_command("next c") == CommandResult { stdout, stderr: took_back_15 }
     expect run_command("crossings c") == CommandResult { stdout: line }
+  })
+}
+
+test "a restore with only part of the map warns, and goes on with the backup's" with scenarios {
+  with_forgotten_split(() => {
+    write_file("c/regions.csv", two_regions.replace("settled,0,2,0,4\n", ""))
+    stdout = """
+      Updated 0 jobs, and issued 0.
+      Map: c/map.svg
+      Jobs: 15 issued of a budget of 15 (15 finished, 0 waiting, 0 failed, 0 lost)
+      Regions:
+            1  interpolation misses, 100% of the map
+      The budget can't pay for what's left. `nextruns set --budget N` raises it.
+
+      """
+    expect run_command("next c") == CommandResult { stdout, stderr: took_back_15 + regions_warning }
+
+    // With no job to take back, the file doesn't matter.
+    write_file("c/regions.csv", each("", two_regions))
+    expect run_command("next c") == CommandResult { stdout }
+  })
+}
+
+test "each command warns of a regions.csv that it needs and can't read" with scenarios {
+  command = each("next c", "status c", "set c --batch 2", "estimate c -", "crossings c")
+  with_forgotten_split(() => {
+    if each(true, false) { remove_file("c/regions.csv") } else { write_file("c/regions.csv", "\"") }
+    outcome = run_command(command, "x,y\n")
+    expect outcome.exit_code == 0 and outcome.stderr == took_back_15 + regions_warning
+  })
+}
+
+test "a regions.csv that can't be opened doesn't stop a restore" with scenarios {
+  with_forgotten_split(() => {
+    main_host().edit_disk(disk => { disk.denied = ["c/regions.csv"] })
+    expect run_command("crossings c") == CommandResult {
+      stdout: "x,y,along,from,to,region\n",
+      stderr: took_back_15 + regions_warning,
+    }
+  })
+}
+
+test "two commands at once restore as if one ran after the other" with scenarios {
+  set_time_limit(120s)
+  other = each("next c", "status c", "crossings c")
+  with_forgotten_split(() => {
+    write_file("c/campaign.json", text_of("c/campaign.json").replace(`"budget":15`, `"budget":25`))
+    check_concurrent("next c", other, reads: ["status c"])
   })
 }
 

@@ -1,7 +1,9 @@
-// Takes back the jobs that runs.csv lists and the record lacks, as it does when it's a backup.
+// Takes back the jobs that runs.csv lists and the record lacks, as it does when it's a backup, and
+// the regions that regions.csv lists.
 import csv
 import time
 import ./campaign { Campaign }
+import ./grid { Mesh, Region }
 import ./ledger { Job, Ledger, Outcome, Ozone }
 import ./results
 import ./space { Space }
@@ -139,4 +141,41 @@ fn read_outcome(status: Str, ozone: Str, note: Str) -> Outcome? {
     "lost" => :lost
     else => none
   }
+}
+
+// Replaces the campaign's regions with those in regions.csv. Returns false if they can't be read,
+// or aren't a whole map that splits could make.
+pub fn take_back_regions(edit campaign: Campaign, contents: [u8]) -> Bool {
+  claim identical(campaign, Campaign { ..old campaign, mesh: campaign.mesh })
+  claim if not result { identical(campaign, old campaign) }
+  claim if result { campaign.is_whole() }
+  claim if result {
+    read_regions(old campaign, contents) is some(listed)
+      and grid.are_same_regions(campaign.mesh.regions, listed)
+  }
+
+  listed = read_regions(campaign, contents) else return false
+
+  // The backup's own splits are set aside, since an earlier restore may have led to other ones.
+  campaign.mesh = Mesh(campaign.space.coarse_regions()).split_into(listed) else return false
+  true
+}
+
+fn read_regions(campaign: Campaign, contents: [u8]) -> List<Region>? {
+  rows = csv.rows(try contents.utf8(), ',') catch _ { return none }
+  if rows.is_empty() or rows[0] != tables.regions_header(campaign) { return none }
+
+  var regions = List<Region>()
+  for cells in rows[1..] { regions.push(try read_region(campaign.space, cells)) }
+  regions
+}
+
+// The first cell is the status, which is worked out afresh.
+fn read_region(space: Space, cells: [Text]) -> Region? {
+  count = space.axes.size
+  if cells.size != 1 + 2 * count { return none }
+  low = try space.find_point(List.filled_by(count, axis => cells[1 + 2 * axis]))
+  high = try space.find_point(List.filled_by(count, axis => cells[2 + 2 * axis]))
+  if low[0] > high[0] or low[1] > high[1] or low[2] > high[2] { return none }
+  Region { low, high }
 }

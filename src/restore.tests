@@ -1,8 +1,11 @@
-import ./lab { answer_waiting, next_points, small_campaign }
+import random
+import ./grid { Split }
+import ./lab { answer_waiting, draw_campaign, next_points, small_campaign }
 import ./saved
 
 const golden_record: [u8] = embed "golden/campaign.json"
 const golden_runs: [u8] = embed "golden/runs.csv"
+const golden_regions: [u8] = embed "golden/regions.csv"
 
 test "an earlier build's runs.csv brings back all of its jobs" {
   original = saved.decode(golden_record)
@@ -130,4 +133,56 @@ test "a stray newline can leave a valid line above the bad one" {
 test "a note that isn't UTF-8 is refused" {
   contents = tables.runs(latest()).bytes.replace("stiff", [0xff])
   expect refusal(parse(contents), backup()) == BadLine { line: 6, flaw: :unreadable }
+}
+
+test "an earlier build's regions.csv brings back all of its regions" {
+  original = saved.decode(golden_record)
+  var campaign = Campaign(original.space, original.policy, original.ledger.budget)
+  expect take_back_regions(edit campaign, golden_regions)
+  expect Set.of(campaign.mesh.regions) == Set.of(original.mesh.regions)
+}
+
+test "regions come back and can be saved, whatever splits the backup had" (seed: u64) {
+  var rng = random.new(seed)
+  original = draw_campaign(edit rng)
+  listed = tables.regions(original, original.survey())
+  var campaign = Campaign { ..original, mesh: Mesh(original.space.coarse_regions()) }
+  campaign.mesh.split(Split { region: 0, axis: rng.below(2) })
+  expect take_back_regions(edit campaign, listed)
+  expect tables.regions(campaign, campaign.survey()) == listed
+  expect saved.decode(saved.encode(campaign)) == campaign
+}
+
+const halves = "status,x_low,x_high,y_low,y_high\nrough,8,16,0,16\nsettled,0,8,0,16\n"
+
+test "statuses, quoting and line endings change no region" {
+  text = each(
+    halves.replace("rough", "anything"),
+    halves.replace("16", "\"16\""),
+    "\u{feff}{halves.replace("\n", "\r\n")}\r\n",
+    "{halves.trim_end()}",
+  )
+
+  var campaign = backup()
+  expect take_back_regions(edit campaign, text)
+  expect campaign.mesh.splits == [Split { region: 0, axis: 0 }]
+}
+
+test "a regions.csv that can't be read exactly changes nothing" {
+  (before, after) = each(
+    (halves, ""),
+    ("status,x_low,x_high,y_low,y_high\n", ""),
+    ("x_low,x_high,y_low,y_high", "y_low,y_high,x_low,x_high"),
+    ("8,16,0,16", "16,8,0,16"),
+    ("8,16,0,16", "8,16,0"),
+    ("8,16,0,16", "8,16,0,16,"),
+    ("8,16,0,16", "8,17,0,16"),
+    ("8", "8.1"),
+    ("8", "NaN"),
+    ("rough", "\"rough"),
+  )
+
+  var campaign = latest()
+  expect not take_back_regions(edit campaign, halves.replace(before, after))
+  expect campaign == latest()
 }

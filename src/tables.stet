@@ -52,16 +52,15 @@ pub fn runs_row(campaign: Campaign, position: Size) -> List<Text> {
   cells
 }
 
-// Every region's status and bounds, with the unresolved ones first.
+pub fn regions_header(campaign: Campaign) -> List<Text> {
+  ["status"] + axis_names(campaign).flat_map(name => ["{name}_low", "{name}_high"])
+}
+
+// Every region's status and bounds, with the unresolved ones first. The bounds are read back along
+// with runs.csv.
 pub fn regions(campaign: Campaign, survey: [Surveyed]) -> Text {
   var writer = csv.Writer.for_programs(',', line_ending: :lf)
-  writer.write_cell("status")
-  for name in axis_names(campaign) {
-    writer.write_cell("{name}_low")
-    writer.write_cell("{name}_high")
-  }
-
-  writer.end_row()
+  writer.write_row(regions_header(campaign))
   for entry in survey.sorted_by(entry => (Int(entry.status), entry.region.low)) {
     writer.write_cell(entry.status.name)
     highs = campaign.space.conditions(entry.region.high)

@@ -40,9 +40,11 @@ run_campaign large 20000 --axis kelvin=280:310 --tolerance 0.05 --threshold 70 -
 grep -q "The budget can't pay" out
 test "$(wc -l < large/runs.csv)" -gt 19980
 
-# Its record and its result files are lost, and a new record takes every job back.
+# Its record and its result files are lost, and a new record takes every job and region back.
 "$PROGRAM" init new --budget 125 --axis nox=1:100:log --axis voc=10:1000:log \
   --axis kelvin=280:310 --tolerance 0.05 --threshold 70 --depth 6 > out
+"$PROGRAM" crossings large > line.csv
+cp large/regions.csv regions.csv
 cp new/campaign.json large/
 cp large/runs.csv before.csv
 mv large/results old-results
@@ -51,3 +53,5 @@ mkdir large/results
 tr -d , < err | grep -qx "nextruns: took back $(grep -vc '^job,' before.csv) jobs from runs.csv"
 grep -qx 'Updated 0 jobs, and issued 0.' out
 cmp before.csv large/runs.csv
+cmp regions.csv large/regions.csv
+"$PROGRAM" crossings large | cmp line.csv -
