@@ -1363,6 +1363,47 @@ test "--nearest measures along three axes" with scenarios {
   })
 }
 
+// Runs a test's commands on one region, whose nine jobs have these answers.
+fn with_answered_square(options: Str, answers: [Text], scene: fn()) {
+  scenarios.run(main, autostart: false, () => {
+    settings = "--grid 3 --budget 100 --tolerance 3 {options}"
+    expect run_command("init c --axis x=0:8 --axis y=0:8 {settings}").exit_code == 0
+    expect run_command("next c").exit_code == 0
+    answer_first_batch(answers.map(answer => "{answer}\n"))
+    scene()
+  })
+}
+
+test "a failed point stays empty while its retry is out, and once that's lost" with scenarios {
+  answers: List<Text> = ["0", "4", "8", "40", "failed: stiff", "48", "80", "84", "88"]
+  with_answered_square("--threshold 30 --attempts 2", answers, () => {
+    expect run_command("set c --batch 1").exit_code == 0
+    expect run_command("next c --retry-failed").stdout.starts_with("Updated 9 jobs, and issued 1.")
+    expect run_command("estimate c -", "x,y\n4,4\n").stdout.lines()[1] == "4,4,,none,awaiting"
+    expect run_command("crossings c") == CommandResult {
+      stdout: "x,y,along,from,to,region\n3,0,x,0,4,awaiting\n2.2,8,x,0,4,awaiting\n",
+    }
+
+    expect text_of("c/map.svg").count("width='400' height='2' fill='#e4e4e4'") == 200
+
+    write_file("c/results/0010-36291f.txt", "lost\n")
+    expect run_command("estimate c - --nearest", "x,y\n4,4\n3,3\n7,4\n2,0\n") == CommandResult {
+      stdout: """
+        x,y,estimate,basis,region
+        4,4,,none,crossing
+        3,3,4,nearest,crossing
+        7,4,84,nearest,crossing
+        2,0,20,interpolated,crossing
+
+        """,
+    }
+
+    write_file("c/results/0010-36291f.txt", "44\n")
+    expect run_command("estimate c -", "x,y\n4,4\n3,3\n").stdout.lines()[1..]
+      == ["4,4,44,simulated,crossing", "3,3,33,interpolated,crossing"]
+  })
+}
+
 test "the help describes --nearest" with scenarios {
   scenarios.run(main, autostart: false, () => {
     help = run_command("estimate --help").stdout
