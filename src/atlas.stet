@@ -1,7 +1,7 @@
 // Reads the map at any conditions: the ozone there, and how far its regions have got.
 import ./campaign { Campaign, Surveyed, has_result }
 import ./grid { Cell, Point, Region, Step }
-import ./ledger { Ozone, Samples }
+import ./ledger { Job, Ozone, Samples }
 import ./nearest { Finder }
 import ./patch { Patch }
 import ./space { Place }
@@ -25,17 +25,20 @@ pub type Atlas {
     }
   }
 
+spec fn has_failure(jobs: [Job], point: Point) -> Bool {
+  any job in jobs { job.point == point and job.outcome is :failed(_) }
+}
+
 pub fn Atlas.new(campaign: Campaign, use_nearest: Bool = false) -> Atlas {
   proved require campaign.is_whole()
 
   claim result.survey == campaign.survey() and identical(result.samples, campaign.ledger.samples())
   claim (result.finder is not none) == use_nearest
 
-  // A point counts as failed exactly when its latest job failed, and none of its jobs has finished.
-  claim every point, position in campaign.ledger.latest {
+  // A point counts as failed exactly when any of its jobs failed, and none has finished.
+  claim every point: Point {
     (result.samples.get(point) is some(:failed(_)))
-      == (campaign.ledger.jobs[position].outcome is :failed(_)
-        and not has_result(campaign.ledger.jobs, point))
+      == (has_failure(campaign.ledger.jobs, point) and not has_result(campaign.ledger.jobs, point))
   }
 
   samples = campaign.ledger.samples()

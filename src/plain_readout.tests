@@ -31,7 +31,7 @@ fn plain_of(campaign: Campaign) -> Plain {
     at = List.filled_by(count, axis => F64(point[axis]))
     if jobs.last_where(job => job.outcome is :finished(_))?.outcome is some(:finished(ozone)) {
       plain.numbers.push((at, ozone))
-    } else if jobs[jobs.size - 1].outcome is :failed(_) {
+    } else if jobs.any(job => job.outcome is :failed(_)) {
       plain.failed.push(at)
     }
   }
