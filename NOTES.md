@@ -1,9 +1,7 @@
 # Notes
 
 ## Open questions about the spec
-- Should `--nearest` give a number to a row that's exactly on a failed point? Its ticket fills any
-  empty row inside the ranges, but doesn't name rules 2 and 14, which forbid that one. So the row
-  stays empty, with the basis `none`. Rows beside it are filled, however close they are.
+None.
 
 ## Rules that must always hold
 1. No grid point is requested twice, unless the second job is recorded as a retry of the first.
@@ -23,7 +21,7 @@
 12. A job that's taken back has a number only if it finished with exactly that number.
 13. `init` never starts a campaign on results that were already in its folder.
 14. An estimate comes only from finished simulations, and lies within their range, rounding apart. A
-    failed point never gets one.
+    point that has failed and has no number never gets one, whatever has become of its retries.
 15. No row of `estimate` or `crossings` says `settled` while any region that touches its conditions
     isn't settled.
 16. Neither `estimate` nor `crossings` changes a file.
@@ -85,8 +83,8 @@
 - A tile whose middle is exactly on a grid line shows the estimate just to one side of it.
 - With three axes, the map has a row for each coarse level of the third. Its right panel shows the
   whole slab around that level, with unresolved regions drawn over settled ones.
-- For `estimate` and `crossings`, a failed point is one with no number, whose latest job failed. So
-  it's no longer one while its retry is out, or once that's lost.
+- A job that's corrected from `failed` to `lost` no longer makes its point a failed one.
+- `--nearest` fills the rows beside a failed point, however close they are.
 - A condition that equals a grid step's to 12 significant digits is on that step, even if it's just
   past the end of its axis.
 - An estimate is interpolated in a region that holds the conditions, or in a quarter (or eighth) of

@@ -32,7 +32,7 @@ spec fn has_failure(jobs: [Job], point: Point) -> Bool {
 pub fn Atlas.new(campaign: Campaign, use_nearest: Bool = false) -> Atlas {
   proved require campaign.is_whole()
 
-  claim result.survey == campaign.survey() and identical(result.samples, campaign.ledger.samples())
+  claim result.survey == campaign.survey() and identical(result.samples, campaign.ledger.evidence())
   claim (result.finder is not none) == use_nearest
 
   // A point counts as failed exactly when any of its jobs failed, and none has finished.
@@ -41,7 +41,7 @@ pub fn Atlas.new(campaign: Campaign, use_nearest: Bool = false) -> Atlas {
       == (has_failure(campaign.ledger.jobs, point) and not has_result(campaign.ledger.jobs, point))
   }
 
-  samples = campaign.ledger.samples()
+  samples = campaign.ledger.evidence()
   failed_points = samples.keys().filter(point => samples[point] is :failed(_))
   finder: Finder? = if use_nearest {
     Finder(numbered_points(samples), campaign.space.steps)

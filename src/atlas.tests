@@ -39,28 +39,33 @@ test "a finer neighbor's failure spoils the boxes whose border it's on" {
   expect estimate_at(campaign, 3.0, 1.0) == :interpolated(12.0 + 4.0)
 }
 
-test "a failed point stays a hole until it's retried, and a late result fills it" {
+test "a failed point stays a hole while it's retried, and a late result fills it" {
   var campaign = bowl([([4, 0, 0], :failed(""))])
   original = campaign.ledger.latest[[4, 0, 0]]
   campaign.ledger.issue([4, 0, 0], 2, Moment.epoch())
-  expect answer_at(campaign, 4.0, 0.0)
-    == Answer { estimate: :interpolated(32.0), status: :awaiting }
+  expect answer_at(campaign, 4.0, 0.0) == Answer { estimate: :unknown, status: :awaiting }
   campaign.ledger.record(original, :finished(7.0))
   expect answer_at(campaign, 4.0, 0.0) == Answer { estimate: :simulated(7.0), status: :awaiting }
   campaign.ledger.record(campaign.ledger.jobs.size - 1, :failed(""))
   expect estimate_at(campaign, 2.0, 0.0) == :interpolated(3.5)
 }
 
-test "the nearest number goes to a failed point only once it's retried" {
+test "the nearest number never goes to a failed point, whatever becomes of its retry" {
   var campaign = bowl([([16, 16, 0], :failed(""))])
   corner = campaign.space.locate([16.0, 16.0]) else panic("it's inside")
   expect Atlas(campaign, use_nearest: true).look_up(corner).estimate == :unknown
   campaign.ledger.issue([16, 16, 0], 2, Moment.epoch())
   retry = campaign.ledger.jobs.size - 1
   campaign.ledger.record(retry, each(:waiting, :lost))
-  expect Atlas(campaign, use_nearest: true).look_up(corner).estimate == :nearest(144.0 + 256.0)
+  expect Atlas(campaign, use_nearest: true).look_up(corner).estimate == :unknown
   campaign.ledger.record(retry, :failed(""))
   expect Atlas(campaign, use_nearest: true).look_up(corner).estimate == :unknown
+}
+
+test "a failure that's corrected to a loss leaves no hole" {
+  var campaign = bowl([([4, 0, 0], :failed(""))])
+  campaign.ledger.record(campaign.ledger.latest[[4, 0, 0]], :lost)
+  expect estimate_at(campaign, 4.0, 0.0) == :interpolated(32.0)
 }
 
 test "on a border, the finer region's points are used" {

@@ -4,7 +4,7 @@ import ./lab { campaign_with }
 import ./ledger { Outcome }
 
 fn listed(campaign: Campaign, level: Ozone) -> List<Text> {
-  find(campaign.mesh.regions, campaign.ledger.samples(), level).map(crossing => {
+  find(campaign.mesh.regions, campaign.ledger.evidence(), level).map(crossing => {
     along = crossing.along
     "{crossing.conditions(campaign.space).join(",")} {crossing.from[along]}..{crossing.to[along]}"
   })
@@ -49,7 +49,7 @@ test "a crossing lies between its points, whatever the numbers" (numbers: [Ozone
   (low, level, high) = (sorted[0], sorted[1], sorted[2])
   (first, rest) = each((low, high), (high, low))
   campaign = campaign_with([([0, 0, 0], :finished(first))], (_, _, _) => :finished(rest))
-  found = find(campaign.mesh.regions, campaign.ledger.samples(), level)
+  found = find(campaign.mesh.regions, campaign.ledger.evidence(), level)
   expect found.size == if low < level { 2 } else { 0 }
   expect found.all(crossing => 0.0 <= crossing.fraction <= 1.0)
   if low == -huge and level == 0.0 and high == huge { expect found[0].fraction == 0.5 }

@@ -185,7 +185,7 @@ spec fn shows(samples: Samples, point: Point, latest: Outcome) -> Bool {
 
 // A point has the result of its latest job that finished. If none has, it has its latest outcome.
 // These are the numbers to work with. A job may still be out at a point that has one, so whatever
-// says what's resolved needs `progress`.
+// says what's resolved needs `progress`. A retry may hide a failure, so estimates need `evidence`.
 pub fn Ledger.samples(self) -> Samples {
   claim every job in @jobs { result.has(job.point) }
 
@@ -258,4 +258,35 @@ pub fn Ledger.progress(self) -> Samples {
   }
 
   progress
+}
+
+// The samples, except that a point with no number is failed if any of its jobs is, whatever has
+// become of its retries. Estimates, crossings and the ozone picture go by this.
+pub fn Ledger.evidence(self) -> Samples {
+  claim every job in @jobs {
+    if job.outcome is :failed(_) { result.get(job.point) is some(:failed(_) | :finished(_)) }
+  }
+
+  claim every point, outcome in result {
+    @jobs.any(job => job.point == point and identical(job.outcome, outcome))
+  }
+
+  // A failure never hides a result.
+  claim every job in @jobs {
+    if job.outcome is :finished(_) { result.get(job.point) is some(:finished(_)) }
+  }
+
+  // Every other point is as it is in the samples.
+  claim every point, outcome in result {
+    outcome is :failed(_) or (@samples().get(point) is some(sample) and identical(outcome, sample))
+  }
+
+  var evidence = @samples()
+  for job in @jobs {
+    if job.outcome is :failed(_) and evidence.get(job.point) is not some(:finished(_)) {
+      evidence[job.point] = job.outcome
+    }
+  }
+
+  evidence
 }
