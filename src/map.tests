@@ -139,6 +139,65 @@ test "an unresolved region between two levels is drawn over the settled ones" {
     .ends_with("awaiting results: 0, 0, 4 to 16, 16, 6</title></rect>\n")
 }
 
+data Outlined { rect: Rect, stroke: F64 }
+data Dot { x: F64, y: F64, radius: F64 }
+
+// A panel's regions in the order that they're drawn, and its finished jobs' dots.
+data Marks { regions: List<Outlined>, dots: List<Dot> }
+
+fn region_panels(campaign: Campaign) -> List<Marks> {
+  svg = drawn(campaign)
+  svg.split_text(">Regions").list()[1..].map(text => {
+    elements = text.split_text("<g stroke=").list()[1].split('<').list()
+    inherited = number(elements[0], "stroke-width")
+    var marks = Marks { regions: [], dots: [] }
+    for at, element in elements {
+      if element.starts_with("rect") and elements[at + 1].starts_with("title") {
+        stroke = attribute(element, "stroke-width")?.to_float() else inherited
+        marks.regions.push(Outlined { rect: read_rect(element), stroke })
+      } else if element.starts_with("circle") and attribute(element, "fill") is none {
+        (x, y) = (number(element, "cx"), number(element, "cy"))
+        marks.dots.push(Dot { x, y, radius: number(element, "r") })
+      }
+    }
+
+    marks
+  })
+}
+
+// How far a place is outside the rectangle, along either axis. It's negative inside.
+fn Rect.distance(self, x: F64, y: F64) -> F64 {
+  max(max(@x - x, x - @x - @width), max(@y - y, y - @y - @height))
+}
+
+// The part of a region that's under a dot or an outline, from 200 evenly scattered places.
+fn Marks.hidden_share(self, position: Size) -> F64 {
+  rect = @regions[position].rect
+  dots = @dots.filter(dot => rect.distance(dot.x, dot.y) < dot.radius)
+  var hidden = 0
+  for index in 0..200 {
+    x = rect.x + rect.width * (F64(index) + 0.5) / 200.0
+    y = rect.y + rect.height * (F64(index * 123 % 200) + 0.5) / 200.0
+    if dots.any(dot => (dot.x - x).powi(2) + (dot.y - y).powi(2) < dot.radius.powi(2))
+        or @regions[position..].any(over => over.rect.distance(x, y).abs() < over.stroke / 2.0) {
+      hidden += 1
+    }
+  }
+
+  F64(hidden) / 200.0
+}
+
+test "a line of regions that are too sharp shows between the dots" {
+  var campaign = campaign_to_depth(axis_count: 2, depth: 6)
+  run_to_end(edit campaign, (x, y, _) => :finished(if x + y > 96.0 { 80.0 } else { 40.0 }))
+  marks = region_panels(campaign)[0]
+  expect marks.dots.size == 1209
+  expect marks.regions.count(region => region.rect.fill == status_color(:too_sharp)) == 97
+  for position, region in marks.regions {
+    if region.rect.fill == status_color(:too_sharp) { expect marks.hidden_share(position) <= 0.5 }
+  }
+}
+
 fn campaign_over(axes: [Text]) -> Campaign {
   conditions = Space(axes.map(text => space.parse_axis(text)), 5, 2)
   Campaign(conditions, small_campaign().policy, 125)
