@@ -57,7 +57,7 @@ pub fn campaign_with(
   campaign
 }
 
-fn draw_outcome(edit rng: random.Rng, setbacks: Int, ozone: Int) -> Outcome {
+pub fn draw_outcome(edit rng: random.Rng, setbacks: Int, ozone: Int) -> Outcome {
   match rng.below(setbacks) {
     0 => :waiting
     1 => :failed("")

@@ -1,6 +1,8 @@
 import random
 import ./grid { Split }
-import ./lab { answer_waiting, draw_campaign, next_points, run_to_end, small_campaign }
+import ./lab {
+  answer_waiting, draw_campaign, draw_outcome, next_points, run_to_end, small_campaign,
+}
 
 fn drawn(campaign: Campaign) -> Text { draw(campaign, Atlas(campaign)) }
 
@@ -11,9 +13,9 @@ fn ozone_pictures(campaign: Campaign) -> List<Text> {
 }
 
 // Each axis goes from 0 to 8, and the tolerance is 3.
-fn campaign_to_depth(axis_count: Int, depth: Int) -> Campaign {
+fn campaign_to_depth(axis_count: Int, depth: Int, coarse_points: Int = 5) -> Campaign {
   axes = ["x=0:8", "y=0:8", "z=0:8"].first_items(axis_count).map(text => space.parse_axis(text))
-  var campaign = Campaign(Space(axes, 5, depth), small_campaign().policy, 3000)
+  var campaign = Campaign(Space(axes, coarse_points, depth), small_campaign().policy, 3000)
   campaign.policy.goal.tolerance = 3.0
   campaign
 }
@@ -196,6 +198,50 @@ test "a line of regions that are too sharp shows between the dots" {
   for position, region in marks.regions {
     if region.rect.fill == status_color(:too_sharp) { expect marks.hidden_share(position) <= 0.5 }
   }
+}
+
+// Regions that narrow toward one point, at any depth, beside much wider ones. The later splits may
+// be left out, as after a restore with no regions.csv.
+fn draw_narrowing_campaign(edit rng: random.Rng) -> Campaign {
+  axis_count = 2 + rng.below(2)
+  var campaign = campaign_to_depth(axis_count, rng.below(27), 3 + 2 * rng.below(5 - axis_count))
+  var target: Point = [0, 0, 0], mesh = copy campaign.mesh
+  for axis in 0..axis_count {
+    steps = campaign.space.steps
+    target[axis] = if rng.below(2) == 0 { steps / 2 } else { rng.below(steps + 1) }
+  }
+
+  kept = rng.below(120)
+  for count in 0..60 {
+    region = mesh.regions.find_where(it => it.contains(target)) else panic("the map is whole")
+    split = Split { region, axis: rng.below(axis_count) }
+    if mesh.allows(split) { mesh.split(split) }
+    if count < kept { campaign.mesh = mesh }
+  }
+
+  setbacks = [6, 60][rng.below(2)]
+  for point in Set.of(mesh.regions.flat_map(region => region.sample_points())) {
+    campaign.ledger.issue(point, 1, Moment.epoch())
+    campaign.ledger.record(campaign.ledger.jobs.size - 1, draw_outcome(edit rng, setbacks, 40))
+  }
+
+  campaign
+}
+
+test "dots and outlines hide at most half of any unresolved region" (seed: u64) {
+  var rng = random.new(seed)
+  campaign = draw_narrowing_campaign(edit rng)
+  panels = region_panels(campaign)
+  for marks in panels {
+    for position, region in marks.regions {
+      expect region.rect.fill == status_color(:settled) or marks.hidden_share(position) <= 0.5
+    }
+  }
+
+  // Leaving them out isn't the way to do it.
+  expect panels.all(marks => marks.regions.all(region => region.stroke > 0.0))
+  expect panels.sum(marks => marks.dots.count(dot => dot.radius > 0.0))
+    == campaign.ledger.jobs.count(job => job.outcome is :finished(_))
 }
 
 fn campaign_over(axes: [Text]) -> Campaign {
