@@ -4,7 +4,8 @@ import markup
 import printf
 import ./atlas { Atlas }
 import ./campaign { Campaign, Surveyed }
-import ./grid { Point, Step }
+import ./grain { Grain }
+import ./grid { Point, Region, Step }
 import ./ledger { Outcome, Samples }
 import ./space { Axis, Space }
 import ./summary
@@ -20,6 +21,12 @@ const right_panel_x = 600
 const legend_y = 100
 const first_row_y = 250
 const row_height = 490
+const dot_radius = 1.6
+const outline_width = 0.6
+
+// Where points are this many pixels apart, dots and outlines hide under a third of a region. Where
+// they're closer, both shrink in proportion.
+const full_size_spacing = 6.25
 
 // Rounding may move a label's number by this part of its range, which is less than a pixel.
 const label_slack = 0.001
@@ -213,24 +220,29 @@ fn status_panel(
   layer: Layer,
 ) -> List<Html> {
   space = campaign.space
+  shown = survey.filter(entry => {
+    F64(entry.region.high[2]) > layer.from and F64(entry.region.low[2]) < layer.to
+  })
+
+  points = progress.keys().filter(point => layer.from <= F64(point[2]) < layer.to)
+  grain = grain_of(space, shown.map(entry => entry.region) + points.map(point => box_at(point)))
+
   var regions = List<Html>()
-  for Surveyed { region, status } in survey.sorted_by(entry => -Int(entry.status)) {
-    if F64(region.high[2]) <= layer.from or F64(region.low[2]) >= layer.to { continue }
+  for Surveyed { region, status } in shown.sorted_by(entry => -Int(entry.status)) {
+    stroke = outline_width * mark_scale(space, grain.around(region))
     (left, bottom) = pixel(space, region.low)
     (right, top) = pixel(space, region.high)
     span = "{space.conditions(region.low).join(", ")} to {space.conditions(region.high).join(", ")}"
     regions.push("""
-      <rect x='{left}' y='{top}' width='{right - left}' height='{bottom - top}' fill='{status_color(status)}'><title>{status.label}: {span}</title></rect>
+      <rect x='{left}' y='{top}' width='{right - left}' height='{bottom - top}' stroke-width='{stroke}' fill='{status_color(status)}'><title>{status.label}: {span}</title></rect>
 
       """)
   }
 
-  var parts: List<Html> = ["<g stroke='#888888' stroke-width='0.6'>{regions}</g>\n"]
-  for entry in progress.entry_list().sorted_by(entry => entry.value is not :finished(_)) {
-    if layer.from <= F64(entry.key[2]) < layer.to {
-      (x, y) = pixel(space, entry.key)
-      parts.push(marker(x, y, entry.value))
-    }
+  var parts: List<Html> = ["<g stroke='#888888'>{regions}</g>\n"]
+  for point in points.sorted_by(point => progress[point] is not :finished(_)) {
+    (x, y) = pixel(space, point)
+    parts.push(marker(x, y, progress[point], mark_scale(space, grain.around(box_at(point)))))
   }
 
   within = if space.axes.get(2) is some(axis) {
@@ -244,14 +256,28 @@ fn status_panel(
   frame(space, "Regions{within}") + parts
 }
 
+fn box_at(point: Point) -> Region { Region { low: point, high: point } }
+
+// The squares are as small as full-size marks allow, so a fine patch shrinks only those near it.
+fn grain_of(space: Space, boxes: [Region]) -> Grain {
+  var side = 1
+  while mark_scale(space, side) < 1.0 { side *= 2 }
+  Grain(boxes, side)
+}
+
+// The part of their full size that dots and outlines have, where points are this many steps apart.
+fn mark_scale(space: Space, spacing: Int) -> F64 {
+  min(F64(spacing * panel) / F64(space.steps) / full_size_spacing, 1.0)
+}
+
 fn pixel(space: Space, point: Point) -> (F64, F64) {
   per_step = F64(panel) / F64(space.steps)
   (F64(point[0]) * per_step, F64(panel) - F64(point[1]) * per_step)
 }
 
-fn marker(x: F64, y: F64, outcome: Outcome) -> Html {
+fn marker(x: F64, y: F64, outcome: Outcome, dot_scale: F64 = 1.0) -> Html {
   match outcome {
-    :finished(_) => "<circle cx='{x}' cy='{y}' r='1.6'/>\n"
+    :finished(_) => "<circle cx='{x}' cy='{y}' r='{dot_radius * dot_scale}'/>\n"
     :waiting => "<circle cx='{x}' cy='{y}' r='3.5' fill='#ffffff' stroke='#14508c'/>\n"
     :failed(_) => "<path d='M{x} {y}m-4 -4l8 8m0 -8l-8 8' stroke='#a50f15' stroke-width='2'/>\n"
     :lost => "<path d='M{x} {y}m0 -5l5 9l-10 0z' fill='#ffffff' stroke='#5c3510'/>\n"

@@ -30,7 +30,7 @@ test "a failure is marked, and isn't on the color scale" {
 
   expect color_scale(campaign.ledger.samples()) == Scale { low: 50.0, high: 66.0 }
   expect drawn(campaign).contains(
-    "<rect x='0' y='200' width='200' height='200' fill='{status_color(:failed)}'>"
+    "<rect x='0' y='200' width='200' height='200' stroke-width='0.6' fill='{status_color(:failed)}'>"
       + "<title>blocked by a failed run: 0, 0 to 8, 8</title>"
   )
 
@@ -150,12 +150,11 @@ data Marks { regions: List<Outlined>, dots: List<Dot> }
 fn region_panels(campaign: Campaign) -> List<Marks> {
   svg = drawn(campaign)
   svg.split_text(">Regions").list()[1..].map(text => {
-    elements = text.split_text("<g stroke=").list()[1].split('<').list()
-    inherited = number(elements[0], "stroke-width")
+    elements = text.split('<').list()
     var marks = Marks { regions: [], dots: [] }
     for at, element in elements {
       if element.starts_with("rect") and elements[at + 1].starts_with("title") {
-        stroke = attribute(element, "stroke-width")?.to_float() else inherited
+        stroke = number(element, "stroke-width")
         marks.regions.push(Outlined { rect: read_rect(element), stroke })
       } else if element.starts_with("circle") and attribute(element, "fill") is none {
         (x, y) = (number(element, "cx"), number(element, "cy"))
@@ -198,6 +197,19 @@ test "a line of regions that are too sharp shows between the dots" {
   for position, region in marks.regions {
     if region.rect.fill == status_color(:too_sharp) { expect marks.hidden_share(position) <= 0.5 }
   }
+}
+
+test "only dots and outlines shrink, and only near fine regions" {
+  var campaign = campaign_to_depth(axis_count: 2, depth: 6)
+  run_to_end(edit campaign, (x, y, _) => :finished(if x + y > 96.0 { 80.0 } else { 40.0 }))
+  marks = region_panels(campaign)[0]
+  expect marks.dots.has(Dot { x: 300.0, y: 100.0, radius: 1.6 })
+  expect marks.dots.has(Dot { x: 75.0, y: 325.0, radius: 0.4 })
+  expect marks.regions.first_where(region => region.rect.covers(300.0, 100.0))?.stroke == 0.6
+
+  outcome: Outcome = each(:waiting, :failed(""), :lost)
+  campaign.ledger.record(campaign.ledger.latest[[48, 48, 0]], outcome)
+  expect drawn(campaign).contains(marker(75.0, 325.0, outcome).text())
 }
 
 // Regions that narrow toward one point, at any depth, beside much wider ones. The later splits may
