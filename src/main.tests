@@ -1404,6 +1404,28 @@ test "a failed point stays empty while its retry is out, and once that's lost" w
   })
 }
 
+test "33.2 between two results of 30.2 is within a tolerance of 3" with scenarios {
+  answers: List<Text> = List.filled_by(9, row => if row / 3 == 1 { "33.2" } else { "30.2" })
+  (depth, over) = each((3, "rough"), (0, "too_sharp"))
+  with_answered_square("--depth {depth}", answers, () => {
+    expect run_command("next c") == CommandResult {
+      stdout: """
+        Updated 9 jobs, and issued 0.
+        Map: c/map.svg
+        Jobs: 9 issued of a budget of 100 (9 finished, 0 waiting, 0 failed, 0 lost)
+        Regions:
+              1  settled, 100% of the map
+        Every region is settled.
+
+        """,
+    }
+
+    write_file(result_path(4), "33.2000001\n")
+    expect run_command("estimate c -", "x,y\n4,4\n").stdout.lines()[1]
+      == "4,4,33.2000001,simulated,{over}"
+  })
+}
+
 test "the help describes --nearest" with scenarios {
   scenarios.run(main, autostart: false, () => {
     help = run_command("estimate --help").stdout
