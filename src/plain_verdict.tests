@@ -82,7 +82,7 @@ fn plain_findings(region: Region, samples: Samples, goal: Goal) -> List<Finding>
         ((source, weight)) => number_at(samples, source).map(other => (other, weight))
       )
       miss = (ozone - known.sum(((other, weight)) => other * weight)).abs()
-      if known.size == sources.size and miss > goal.tolerance {
+      if known.size == sources.size and miss > goal.tolerance * 1.000000001 {
         findings.push(Finding { axis, cause: :miss, change: miss })
       }
 

@@ -42,8 +42,9 @@ spec fn is_blocked(region: Region, samples: Samples) -> Bool {
   any point, outcome in samples { region.contains(point) and outcome is :failed(_) | :lost }
 }
 
+// The miss exceeds the tolerance by no more than a billionth of it.
 spec fn Goal.is_within_tolerance(self, ozone: F64, estimate: F64) -> Bool {
-  (ozone - estimate).abs() <= @tolerance
+  (ozone - estimate).abs() - @tolerance <= @tolerance / 1e9
 }
 
 // Two neighbors are on the same side of the threshold, or the region is at its finest that way.

@@ -37,6 +37,38 @@ test "a miss of exactly the tolerance is allowed" {
   expect judge(square, samples, Goal { tolerance: 15.9, threshold: none }).status == :rough
 }
 
+type Digits = Int where -100_000 <= it <= 100_000
+type Exponent = Int where -12 <= it <= 12
+
+test "in any unit, a decimal miss of the tolerance is allowed, and no more than a billionth over" (
+  start: Digits,
+  slope: i8,
+  allowed: u8,
+  exponent: Exponent,
+  is_below: Bool,
+) {
+  tolerance = Int(allowed) + 1
+  goal = Goal { tolerance: decimal(tolerance, exponent), threshold: none }
+  (billionths, status) = each((0.0, Status.settled), (0.8, Status.settled), (1.2, Status.rough))
+
+  // The result that misses is the region's center, or a finer neighbor's.
+  odd: Point = each([4, 4, 0], [8, 1, 0], [0, 6, 0])
+  var samples = Samples()
+  for point in square.sample_points() {
+    samples[point] = :finished(decimal(start + slope * point[1], exponent))
+  }
+
+  sign = if is_below { -1 } else { 1 }
+  ozone = decimal(start + slope * odd[1] + sign * tolerance, exponent)
+  samples[odd] = :finished(ozone + F64(sign) * goal.tolerance * billionths * 1e-9)
+  verdict = judge(square, samples, goal)
+  expect verdict.status == status and (verdict.sharpest is none) == (status is :settled)
+}
+
+fn decimal(digits: Int, exponent: Int) -> F64 {
+  "{digits}e{exponent}".to_float() else panic("it's a number")
+}
+
 test "a crossing is split until it's within the finest step" {
   expect judge(square, sampled(square, (_, y, _) => 69.0 + y), around_70)
     == split_for(:crossing, 1, :threshold, 4.0)
@@ -90,5 +122,6 @@ test "a finer neighbor's result on the border can reopen a region" {
 
 test "results at the ends of the range of floats are a miss" {
   samples = sampled(square, (x, _, _) => if x == 4.0 { F64.max_value() } else { F64.min_value() })
-  expect judge(square, samples, within_one).status == :rough
+  goal = Goal { tolerance: each(1.0, F64.max_value()), threshold: none }
+  expect judge(square, samples, goal).status == :rough
 }
