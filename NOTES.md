@@ -11,7 +11,8 @@ None.
 5. No part of the map goes missing: every point is in some region.
 6. A crash, or two runs at once, never loses a recorded result or hands out a job list twice.
 7. A result that came late is never thrown away because its retry failed or was lost.
-8. No region is called settled with a miss over the tolerance, or a crossing left to locate.
+8. No region is called settled with a miss that's over the tolerance by more than a billionth of it,
+   or a crossing left to locate.
 9. A result file's outcome goes to its own job, and changes no other.
 10. A silent job isn't called lost until the lab has had its list for the whole of `--lost-after`,
     apart from the limit of restoring that README.md gives.
@@ -41,7 +42,7 @@ None.
 - A region can be split while some of its results are still out, if the others already call for it.
 - A finer neighbor's result on a region's border counts for that region too, and can reopen it. So
   can a corrected result, or a new tolerance or threshold. Only a restore can undo a split.
-- A result that equals the threshold is above it, and a miss that equals the tolerance is allowed.
+- A result that equals the threshold is above it. There's no allowance for rounding there.
 - A region that still misses at the finest step is "too sharp", and is never settled.
 - A failure blocks every region that touches it, but isn't itself a reason to split one.
 - A failure is retried only on request, since the same inputs usually fail the same way.

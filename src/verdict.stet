@@ -12,6 +12,9 @@ pub fn Goal.is_crossed(self, a: F64, b: F64) -> Bool {
   @threshold is some(level) and (a >= level) != (b >= level)
 }
 
+// How far a miss may exceed the tolerance, since in floats 33.2 - 30.2 is just over 3.
+fn Goal.rounding_allowance(self) -> F64 { @tolerance / 1e9 }
+
 // A region has the first of these that applies.
 pub table Status | label: Str {
   awaiting       | "awaiting results"
@@ -375,7 +378,10 @@ fn misses(axis: AxisIndex, ozone: F64, estimate: F64?, goal: Goal) -> List<Findi
 
   predicted = estimate else return []
   change = (ozone - predicted).abs()
-  if change <= goal.tolerance { [] } else { [Finding { axis, cause: :miss, change }] }
+
+  // Adding the allowance to a huge tolerance could overflow, and then any miss would do.
+  is_allowed = change - goal.tolerance <= goal.rounding_allowance()
+  if is_allowed { [] } else { [Finding { axis, cause: :miss, change }] }
 }
 
 fn crossings(
