@@ -37,7 +37,7 @@ None.
 - A batch holds retries first, then points that regions still lack, and then new splits.
 - A split isn't begun unless the budget can pay for all of its points, so a few jobs may go unspent.
 - `status` doesn't blame the budget when the splits that are left need no new job, as after a
-  restore.
+  restore without regions.csv.
 - The budget can't be set below the coarse grid's size, or below the jobs already issued.
 - A region can be split while some of its results are still out, if the others already call for it.
 - A finer neighbor's result on a region's border counts for that region too, and can reopen it. So

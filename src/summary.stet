@@ -89,7 +89,7 @@ fn advice(campaign: Campaign, survey: [Surveyed], now: Moment) -> List<Text> {
     return ["Run `nextruns next` again when more results have arrived."]
   }
 
-  // A restored backup lacks the later splits, but has their results.
+  // A restored backup may lack the later splits, and yet have their results.
   if trial.mesh.splits.size > campaign.mesh.splits.size and not needs_more_points(trial.survey()) {
     return ["`nextruns next` would split regions whose results are already in."]
   }
