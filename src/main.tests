@@ -1196,11 +1196,12 @@ test "whatever fails, the jobs that are taken back have their regions" with scen
     answer_first_batch(curved)
     _ = simulate(() => run_command("next c"))
     write_file("c/campaign.json", backup)
-    outcome = run_command("status c")
-    if rows_of("c/runs.csv").size > 9 {
-      expect outcome.stdout.contains(" 2  awaiting results, 100% of the map")
-    } else {
-      expect outcome.stdout.contains(" 1  interpolation misses, 100% of the map")
+
+    // The power may be cut after the first look, and undo what `next` hadn't synced.
+    for _ in 0..2 {
+      has_later_jobs = rows_of("c/runs.csv").size > 9
+      regions = if has_later_jobs { "2  awaiting results" } else { "1  interpolation misses" }
+      expect run_command("status c").stdout.contains(" {regions}, 100% of the map")
     }
   })
 }
