@@ -5,20 +5,26 @@ import server/scenarios {
 }
 import ./grid { Point }
 
-const init_command =
-  "init c --axis nox=1:100:log --axis voc=0:80 --grid 3 --budget 20 --tolerance 1 --batch 9"
+fn with_machine(scene: fn()) { scenarios.run(main, autostart: false, scene) }
 
-fn start_campaign() {
-  expect run_command(init_command).exit_code == 0
-  expect run_command("next c").exit_code == 0
+// What `init` is given. By default, the coarse grid's 9 jobs make one region and fill one batch.
+data Setup {
+  axes: Text = "--axis nox=1:100:log --axis voc=0:80",
+  budget: Int = 20,
+  tolerance: Int = 1,
+  options: Text = "--grid 3 --batch 9",
 }
 
-// Runs a test's commands on a campaign whose coarse grid of 9 jobs is out.
-fn with_campaign(scene: fn()) {
-  scenarios.run(main, autostart: false, () => {
-    start_campaign()
-    scene()
-  })
+fn Setup.command(self) -> Text {
+  "init c {@axes} --budget {@budget} --tolerance {@tolerance} {@options}"
+}
+
+fn init_campaign(setup: Setup = Setup {}) { expect run_command(setup.command()).exit_code == 0 }
+
+// This also hands out the first job list.
+fn start_campaign(setup: Setup = Setup {}) {
+  init_campaign(setup)
+  expect run_command("next c").exit_code == 0
 }
 
 fn text_of(path: Str) -> Text { read_file(path) else panic("{path} is missing") }
@@ -36,7 +42,8 @@ fn answer_first_batch(answers: [Text]) {
 const curved: List<Text> = ["0\n", "0\n", "0\n", "9\n", "9\n", "9\n", "0\n", "0\n", "0\n"]
 
 test "the first job list is the coarse grid" with scenarios {
-  with_campaign(() => {
+  with_machine(() => {
+    start_campaign()
     expect text_of("c/jobs/batch-0001.csv").lines()[0] == "job,nox,voc,result_file,retry_of"
     rows = rows_of("c/jobs/batch-0001.csv")
     expect rows.map(row => "{row[1]} {row[2]}")
@@ -46,7 +53,8 @@ test "the first job list is the coarse grid" with scenarios {
 }
 
 test "results lead to the next list, and are remembered without their files" with scenarios {
-  with_campaign(() => {
+  with_machine(() => {
+    start_campaign()
     answer_first_batch(curved)
     expect run_command("next c").stdout
       .starts_with("Updated 9 jobs, and issued 6.\nNew job list: c/jobs/batch-0002.csv\n")
@@ -58,7 +66,8 @@ test "results lead to the next list, and are remembered without their files" wit
 }
 
 test "the map and the tables follow each change" with scenarios {
-  with_campaign(() => {
+  with_machine(() => {
+    start_campaign()
     expect text_of("c/map.svg").contains("<title>awaiting results: 1, 0 to 100, 80</title>")
     answer_first_batch(curved)
     expect run_command("set c --tolerance 10").exit_code == 0
@@ -72,7 +81,8 @@ test "the map and the tables follow each change" with scenarios {
 }
 
 test "a job list that was taken away isn't written again" with scenarios {
-  with_campaign(() => {
+  with_machine(() => {
+    start_campaign()
     remove_file("c/jobs/batch-0001.csv")
     expect run_command("next c").exit_code == 0
     expect read_file("c/jobs/batch-0001.csv") is none
@@ -80,7 +90,8 @@ test "a job list that was taken away isn't written again" with scenarios {
 }
 
 test "silent jobs are retried, but failed and unreadable ones aren't" with scenarios {
-  with_campaign(() => {
+  with_machine(() => {
+    start_campaign()
     answer_first_batch(["5\n", "5\n", "5\n", "5\n", "5\n", "failed\n", "5", ""])
     names = rows_of("c/jobs/batch-0001.csv").map(row => row[0])
     move_clock(49h)
@@ -98,7 +109,8 @@ test "silent jobs are retried, but failed and unreadable ones aren't" with scena
 }
 
 test "a job whose file can't be opened is reported, and isn't called lost" with scenarios {
-  with_campaign(() => {
+  with_machine(() => {
+    start_campaign()
     answer_first_batch(List.filled(8, "5\n"))
     write_file("{result_path(8)}/output", "5\n")  // This makes a folder where the file should be.
     move_clock(49h)
@@ -115,7 +127,8 @@ type Round = List<(Row, FileChange)> where it.size <= 12
 
 // The budget is spent, so there are only ever these nine jobs.
 test "each job has what its own file last reported" (rounds: [Round; 3]) with scenarios {
-  with_campaign(() => {
+  with_machine(() => {
+    start_campaign()
     expect run_command("set c --budget 9").exit_code == 0
     var expected: List<Text> = List.filled(9, "waiting ")
     for round in rounds {
@@ -146,7 +159,8 @@ test "each job has what its own file last reported" (rounds: [Round; 3]) with sc
 }
 
 test "a file that no job list names is reported and ignored" with scenarios {
-  with_campaign(() => {
+  with_machine(() => {
+    start_campaign()
     write_file("c/results/0001.txt", "5\n")
     write_file("c/results/.partial", "5\n")
     outcome = run_command("next c")
@@ -161,8 +175,9 @@ fn refusal(message: Str) -> CommandResult {
 }
 
 test "a campaign is never started over" with scenarios {
-  with_campaign(() => {
-    expect run_command(init_command) == refusal(`"c" already has a campaign`)
+  with_machine(() => {
+    start_campaign()
+    expect run_command(Setup {}.command()) == refusal(`"c" already has a campaign`)
     expect run_command("next d") == refusal("\"d\" has no campaign. Start one with `nextruns init`")
     write_file("c/campaign.json", "\{")
     expect run_command("next c")
@@ -214,7 +229,8 @@ test "a crash or a failing disk loses no result that only the record holds" with
 }
 
 test "a list that an error held back has its full time from when it goes out" with scenarios {
-  with_campaign(() => {
+  with_machine(() => {
+    start_campaign()
     answer_first_batch(curved)
     main_host().edit_disk(disk => { disk.denied = ["c/map.svg"] })
     for _ in 0..2 {
@@ -260,7 +276,8 @@ test "whatever fails, a job is lost just when the lab has had it for 48 hours" w
   set_time_limit(120s)
   is_retry = each(false, true)
   pause = each(30h, 49h)
-  with_campaign(() => {
+  with_machine(() => {
+    start_campaign()
     var lab = SilentLab {}
     answer_first_batch(if is_retry { List.filled(9, "lost\n") } else { curved })
     _ = simulate(() => run_command("next c"))
@@ -278,7 +295,8 @@ test "whatever fails, a job is lost just when the lab has had it for 48 hours" w
 test "whatever fails, a lab that takes its lists away gets each job once" with scenarios {
   // A power cut may come after a second command, which may have synced some of the first's work.
   second = each("status c", "set c --tolerance 2")
-  with_campaign(() => {
+  with_machine(() => {
+    start_campaign()
     var lab = SilentLab {}
     answer_first_batch(curved)
     _ = simulate(() => (run_command("next c"), run_command(second)))
@@ -291,7 +309,8 @@ test "whatever fails, a lab that takes its lists away gets each job once" with s
 
 // The sync that fails is the one after the draft has moved into jobs/, and the power is then cut.
 test "a power cut doesn't bring back a list that the lab has taken" with scenarios {
-  with_campaign(() => {
+  with_machine(() => {
+    start_campaign()
     answer_first_batch(curved)
     fault = "error(Disk.sync_yielding, 15, failed(other))"
     expect simulate(replay: fault, () => run_command("next c")).stderr.contains(".batch-0002.csv")
@@ -303,7 +322,8 @@ test "a power cut doesn't bring back a list that the lab has taken" with scenari
 }
 
 test "status counts new results, and saves nothing" with scenarios {
-  with_campaign(() => {
+  with_machine(() => {
+    start_campaign()
     answer_first_batch(curved)
     before = text_of("c/campaign.json")
     expect run_command("status c").stdout == """
@@ -319,7 +339,8 @@ test "status counts new results, and saves nothing" with scenarios {
 }
 
 test "set changes only what it's given" with scenarios {
-  with_campaign(() => {
+  with_machine(() => {
+    start_campaign()
     expect run_command("set c --threshold 70 --lost-after 90m --attempts 1").stdout
       == "Settings: budget 20, tolerance 1, threshold 70, batch 9, lost after 1.5h, attempts 1\n"
     expect run_command("set c --budget 9 --tolerance 0.5 --batch 2").stdout
@@ -331,7 +352,8 @@ test "set changes only what it's given" with scenarios {
 }
 
 test "a campaign stops at its budget, and goes on when that's raised" with scenarios {
-  with_campaign(() => {
+  with_machine(() => {
+    start_campaign()
     answer_first_batch(curved)
     expect run_command("set c --budget 14").exit_code == 0
     expect run_command("next c").stdout.contains("The budget can't pay for what's left.")
@@ -343,8 +365,8 @@ test "a campaign stops at its budget, and goes on when that's raised" with scena
 }
 
 test "a crash leaves a whole campaign or none" with scenarios {
-  scenarios.run(main, autostart: false, () => {
-    check_all_or_nothing(init_command, reads: ["status c"], second_run_lasts: false)
+  with_machine(() => {
+    check_all_or_nothing(Setup {}.command(), reads: ["status c"], second_run_lasts: false)
   })
 }
 
@@ -360,26 +382,22 @@ test "two commands at once act as if one ran after the other" with scenarios {
   set_time_limit(120s)
   first = each(Concurrent.all)
   second = each(Concurrent.all)
-  with_campaign(() => {
+  with_machine(() => {
+    start_campaign()
     answer_first_batch(curved)
     write_file("sites.csv", "nox,voc\n10,40\n5,5\n")
     check_concurrent(first.arguments, second.arguments, reads: ["status c"])
   })
 }
 
-// Runs a test's commands on a flat map of four regions. Job 7, on the border between two of them,
-// first reported `setback`. It has now given a number after all, and its retry is still out.
-fn with_late_result(setback: Str, scene: fn()) {
-  scenarios.run(main, autostart: false, () => {
-    expect run_command("init c --axis nox=0:4 --axis voc=0:4 --budget 60 --tolerance 1").exit_code
-      == 0
-    expect run_command("next c").exit_code == 0
-    answer_first_batch(List.filled_by(25, row => if row == 6 { "{setback}\n" } else { "40\n" }))
-    expect run_command(if setback == "lost" { "next c" } else { "next c --retry-failed" }).stdout
-      .starts_with("Updated 25 jobs, and issued 1.\n")
-    write_file("c/results/0007-d7598c.txt", "40\n")
-    scene()
-  })
+// A flat map of four regions. Job 7, on the border between two of them, first reported `setback`.
+// It has now given a number after all, and its retry is still out.
+fn start_with_late_result(setback: Str) {
+  start_campaign(Setup { axes: small.axes, budget: 60, options: "" })
+  answer_first_batch(List.filled_by(25, row => if row == 6 { "{setback}\n" } else { "40\n" }))
+  expect run_command(if setback == "lost" { "next c" } else { "next c --retry-failed" }).stdout
+    .starts_with("Updated 25 jobs, and issued 1.\n")
+  write_file("c/results/0007-d7598c.txt", "40\n")
 }
 
 const retry_file = "c/results/0026-d7598c.txt"
@@ -388,7 +406,8 @@ const late_settings =
   "Settings: budget 60, tolerance 1, no threshold, batch 25, lost after 48h, attempts 3\n"
 
 test "regions await a retry, although its point already has a late result" with scenarios {
-  with_late_result(each("lost", "failed"), () => {
+  with_machine(() => {
+    start_with_late_result(each("lost", "failed"))
     standing = """
       Jobs: 26 issued of a budget of 60 (25 finished, 1 waiting, 0 failed, 0 lost)
       Regions:
@@ -409,7 +428,8 @@ test "regions await a retry, although its point already has a late result" with 
 test "a late result stands if its retry fails or is lost, and isn't retried again" with scenarios {
   (answer, counts) =
     each(("failed: the solver diverged\n", "1 failed, 0 lost"), ("lost\n", "0 failed, 1 lost"))
-  with_late_result(each("lost", "failed"), () => {
+  with_machine(() => {
+    start_with_late_result(each("lost", "failed"))
     expect run_command("next c").exit_code == 0
     write_file(retry_file, answer)
     standing = """
@@ -426,7 +446,8 @@ test "a late result stands if its retry fails or is lost, and isn't retried agai
 }
 
 test "a retry's number replaces a late result, even after the retry was lost" with scenarios {
-  with_late_result(each("lost", "failed"), () => {
+  with_machine(() => {
+    start_with_late_result(each("lost", "failed"))
     write_file(retry_file, each("", "lost\n"))
     expect run_command("next c").exit_code == 0
     write_file(retry_file, "55\n")
@@ -442,7 +463,8 @@ test "a retry's number replaces a late result, even after the retry was lost" wi
 }
 
 test "a restored backup doesn't hand out a list again" with scenarios {
-  with_campaign(() => {
+  with_machine(() => {
+    start_campaign()
     backup = text_of("c/campaign.json")
     answer_first_batch(curved)
     expect run_command("next c").stdout.contains("New job list: c/jobs/batch-0002.csv")
@@ -517,8 +539,8 @@ data Day { seed: u8, restores: u8?, visit: Visit, clears_results: Bool }
 
 test "whichever backups are restored, no job is forgotten" (days: [Day; 6]) with scenarios {
   set_time_limit(120s)
-  scenarios.run(main, autostart: false, () => {
-    expect run_command(init_command).exit_code == 0
+  with_machine(() => {
+    init_campaign()
     var lab = AuditedLab {}, backups = List<Text>()
     for day in days {
       backups.push(text_of("c/campaign.json"))
@@ -538,8 +560,11 @@ test "whichever backups are restored, no job is forgotten" (days: [Day; 6]) with
   })
 }
 
-const small_init =
-  "init c --axis nox=0:4 --axis voc=0:4 --grid 3 --budget 20 --tolerance 1 --lost-after 876000h"
+// Its jobs are never lost by silence, so a test can give them any date.
+const small = Setup {
+  axes: "--axis nox=0:4 --axis voc=0:4",
+  options: "--grid 3 --lost-after 876000h",
+}
 
 const small_settings =
   "Settings: budget 20, tolerance 1, no threshold, batch 25, lost after 876000h, attempts 3\n"
@@ -563,8 +588,8 @@ const regions_warning =
   "nextruns: regions.csv can't be read as a whole map, so crossings may be missing\n"
 
 test "a lost record is recovered from a new one and runs.csv" with scenarios {
-  scenarios.run(main, autostart: false, () => {
-    expect run_command(small_init).exit_code == 0
+  with_machine(() => {
+    init_campaign(small)
     record = text_of("c/campaign.json")
     write_file("c/runs.csv", ten_runs)
     stderr = "nextruns: took back 10 jobs from runs.csv\n{regions_warning}"
@@ -585,15 +610,11 @@ test "a lost record is recovered from a new one and runs.csv" with scenarios {
   })
 }
 
-// Runs a test's commands on a record that has spent its budget of 9, beside this runs.csv.
-fn with_restored_backup(runs: Str, scene: fn()) {
-  scenarios.run(main, autostart: false, () => {
-    expect run_command(small_init.replace("--budget 20", "--budget 9")).exit_code == 0
-    expect run_command("next c").exit_code == 0
-    remove_file("c/jobs/batch-0001.csv")
-    write_file("c/runs.csv", runs)
-    scene()
-  })
+// A record that has spent its budget of 9, beside this runs.csv.
+fn restore_beside(runs: Str) {
+  start_campaign(Setup { ..small, budget: 9 })
+  remove_file("c/jobs/batch-0001.csv")
+  write_file("c/runs.csv", runs)
 }
 
 test "the budget rises to the jobs taken back, and result files still count" with scenarios {
@@ -602,7 +623,8 @@ test "the budget rises to the jobs taken back, and result files still count" wit
     `4,4,failed,,1,2026-01-05T09:00:00.123456Z,,"failed: stiff, no step"`,
   )
 
-  with_restored_backup(runs, () => {
+  with_machine(() => {
+    restore_beside(runs)
     expect run_command("set c --budget 9").stderr
       .ends_with("a budget of 9 is less than the 10 jobs already issued\n")
     expect run_command("set c --tolerance 2") == CommandResult {
@@ -628,7 +650,8 @@ test "the budget rises to the jobs taken back, and result files still count" wit
 test "a longer runs.csv with a bad line stops each command, until it's moved away" with scenarios {
   command = each("next c", "status c", "set c --tolerance 2")
   runs = ten_runs.replace("Z,0005-3de0f9,", "Z,,")
-  with_restored_backup(runs, () => {
+  with_machine(() => {
+    restore_beside(runs)
     record = text_of("c/campaign.json")
     expect run_command(command) == refusal(
       "\"c/runs.csv\" lists more jobs than the record, but line 11 couldn't have followed from "
@@ -642,7 +665,8 @@ test "a longer runs.csv with a bad line stops each command, until it's moved awa
 }
 
 test "a runs.csv that can't be opened isn't taken to be missing" with scenarios {
-  with_restored_backup(ten_runs, () => {
+  with_machine(() => {
+    restore_beside(ten_runs)
     main_host().edit_disk(disk => { disk.denied = ["c/runs.csv"] })
     outcome = run_command(each("next c", "status c"))
     expect outcome.exit_code == 2 and outcome.stderr.contains("It may list more jobs")
@@ -651,7 +675,8 @@ test "a runs.csv that can't be opened isn't taken to be missing" with scenarios 
 
 test "a runs.csv with no more jobs than the record is just rewritten" with scenarios {
   nine_runs = ten_runs.cut_text("0010-").0
-  with_restored_backup(each("", "\"", nine_runs, nine_runs.replace("lost", "\"")), () => {
+  with_machine(() => {
+    restore_beside(each("", "\"", nine_runs, nine_runs.replace("lost", "\"")))
     outcome = run_command("next c")
     expect outcome.exit_code == 0 and outcome.stderr == ""
     expect rows_of("c/runs.csv").map(row => row[3]) == List.filled(9, "waiting")
@@ -661,7 +686,8 @@ test "a runs.csv with no more jobs than the record is just rewritten" with scena
 test "whatever fails before or after a restore, no job is forgotten" with scenarios {
   set_time_limit(120s)
   is_restored_first = each(false, true)
-  with_campaign(() => {
+  with_machine(() => {
+    start_campaign()
     var lab = AuditedLab {}
     backup = text_of("c/campaign.json")
     lab.collect_lists()
@@ -681,11 +707,12 @@ test "whatever fails before or after a restore, no job is forgotten" with scenar
 }
 
 test "a new campaign isn't started on an old one's results" with scenarios {
-  with_campaign(() => {
+  with_machine(() => {
+    start_campaign()
     answer_first_batch(List.filled(9, "40\n"))
     first = rows_of("c/jobs/batch-0001.csv")[0][3]
     remove_file("c/campaign.json")
-    expect run_command(init_command) == refusal(
+    expect run_command(Setup {}.command()) == refusal(
       "\"c\" has files that a new campaign would take for its own. Move these away first: "
         + "runs.csv, {first} and 8 more in results/, jobs/batch-0001.csv"
     )
@@ -711,9 +738,9 @@ table Found     | name: Str                     | is_refused: Bool {
 
 test "whatever a folder holds, init refuses it or starts afresh" (found: [Found; 3])
     with scenarios {
-  scenarios.run(main, autostart: false, () => {
+  with_machine(() => {
     for file in found { write_file("c/{file.name}", "40\n") }
-    outcome = run_command(small_init)
+    outcome = run_command(small.command())
     if found.any(file => file.is_refused) {
       expect outcome.exit_code == 2 and outcome.stdout == ""
       for file in found {
@@ -734,8 +761,8 @@ test "whatever a folder holds, init refuses it or starts afresh" (found: [Found;
 const held_advice = "A job list is held back. Run `nextruns next` now.\n"
 
 test "status says that a list is held back" with scenarios {
-  scenarios.run(main, autostart: false, () => {
-    expect run_command(small_init).exit_code == 0
+  with_machine(() => {
+    init_campaign(small)
     main_host().edit_disk(disk => { disk.denied = ["c/map.svg"] })
     expect run_command("next c").exit_code == 2
     has_lock_file = each(true, false)
@@ -753,7 +780,8 @@ test "status says that a list is held back" with scenarios {
 }
 
 test "whatever fails, status says to wait only for jobs that the lab has" with scenarios {
-  with_campaign(() => {
+  with_machine(() => {
+    start_campaign()
     var lab = AuditedLab {}
     answer_first_batch(curved)
     _ = simulate(() => run_command("next c"))
@@ -786,7 +814,7 @@ fn with_record(settings: Str, batches: [List<(Point, Text)>], scene: fn()) {
     }
   }
 
-  scenarios.run(main, autostart: false, () => {
+  with_machine(() => {
     write_file("c/results/.keep", "")
     write_file(
       "c/campaign.json",
@@ -946,7 +974,8 @@ test "estimate reads three axes, and warns as status does" with scenarios {
 }
 
 test "a result is written in full, and an interpolated number with 12 digits" with scenarios {
-  with_campaign(() => {
+  with_machine(() => {
+    start_campaign()
     answer_first_batch(List.filled(9, "41.123456789012345\n"))
     expect run_command("next c").exit_code == 0
     expect run_command("estimate c -", "nox,voc\n10,40\n10,41\n").stdout.lines()[1..] == [
@@ -1028,7 +1057,8 @@ test "estimate and crossings read a restored campaign as status does" with scena
     ("estimate c -", "3.16227766017,0,2,simulated,awaiting"),
     ("crossings c --level 1", "1.77827941004,0,nox,1,3.16227766017,awaiting"),
   )
-  with_campaign(() => {
+  with_machine(() => {
+    start_campaign()
     backup = text_of("c/campaign.json")
     answer_first_batch(curved)
     expect run_command("next c").exit_code == 0
@@ -1071,20 +1101,23 @@ const fifteen_runs = """
 const two_regions = "status,x_low,x_high,y_low,y_high\nrough,2,4,0,4\nsettled,0,2,0,4\n"
 const took_back_15 = "nextruns: took back 15 jobs from runs.csv\n"
 
-// Runs a test's commands on a record with no jobs. The campaign was split along x before the result
-// of 70 came, which now calls for a split along y.
-fn with_forgotten_split(scene: fn()) {
-  scenarios.run(main, autostart: false, () => {
-    settings = "--grid 3 --depth 1 --budget 15 --tolerance 3 --threshold 15"
-    expect run_command("init c --axis x=0:4 --axis y=0:4 {settings}").exit_code == 0
-    write_file("c/runs.csv", fifteen_runs)
-    write_file("c/regions.csv", two_regions)
-    scene()
+// A record with no jobs. The campaign was split along x before the result of 70 came, which now
+// calls for a split along y.
+fn restore_before_split() {
+  init_campaign(Setup {
+    axes: "--axis x=0:4 --axis y=0:4",
+    budget: 15,
+    tolerance: 3,
+    options: "--grid 3 --depth 1 --threshold 15",
   })
+
+  write_file("c/runs.csv", fifteen_runs)
+  write_file("c/regions.csv", two_regions)
 }
 
 test "a restore keeps a split that wouldn't be chosen again, and its crossings" with scenarios {
-  with_forgotten_split(() => {
+  with_machine(() => {
+    restore_before_split()
     line = """
       x,y,along,from,to,region
       1.5,0,x,1,2,settled
@@ -1109,7 +1142,8 @@ test "a restore keeps a split that wouldn't be chosen again, and its crossings" 
 }
 
 test "a restore with only part of the map warns, and goes on with the backup's" with scenarios {
-  with_forgotten_split(() => {
+  with_machine(() => {
+    restore_before_split()
     write_file("c/regions.csv", two_regions.replace("settled,0,2,0,4\n", ""))
     stdout = """
       Updated 0 jobs, and issued 0.
@@ -1130,7 +1164,8 @@ test "a restore with only part of the map warns, and goes on with the backup's" 
 
 test "each command warns of a regions.csv that it needs and can't read" with scenarios {
   command = each("next c", "status c", "set c --batch 2", "estimate c -", "crossings c")
-  with_forgotten_split(() => {
+  with_machine(() => {
+    restore_before_split()
     if each(true, false) { remove_file("c/regions.csv") } else { write_file("c/regions.csv", "\"") }
     outcome = run_command(command, "x,y\n")
     expect outcome.exit_code == 0 and outcome.stderr == took_back_15 + regions_warning
@@ -1138,7 +1173,8 @@ test "each command warns of a regions.csv that it needs and can't read" with sce
 }
 
 test "a regions.csv that can't be opened doesn't stop a restore" with scenarios {
-  with_forgotten_split(() => {
+  with_machine(() => {
+    restore_before_split()
     main_host().edit_disk(disk => { disk.denied = ["c/regions.csv"] })
     expect run_command("crossings c") == CommandResult {
       stdout: "x,y,along,from,to,region\n",
@@ -1150,7 +1186,8 @@ test "a regions.csv that can't be opened doesn't stop a restore" with scenarios 
 test "two commands at once restore as if one ran after the other" with scenarios {
   set_time_limit(120s)
   other = each("next c", "status c", "crossings c")
-  with_forgotten_split(() => {
+  with_machine(() => {
+    restore_before_split()
     write_file("c/campaign.json", text_of("c/campaign.json").replace(`"budget":15`, `"budget":25`))
     check_concurrent("next c", other, reads: ["status c"])
   })
@@ -1169,8 +1206,8 @@ fn readings() -> List<Text> {
 
 test "whichever backups are restored, the map reads the same" (days: [Day; 4]) with scenarios {
   set_time_limit(120s)
-  scenarios.run(main, autostart: false, () => {
-    expect run_command(init_command.replace("--budget 20", "--budget 40")).exit_code == 0
+  with_machine(() => {
+    init_campaign(Setup { budget: 40 })
     var lab = AuditedLab {}, backups = List<(Int, Text)>()
     for day in days {
       backups.push((lab.jobs.size, text_of("c/campaign.json")))
@@ -1191,7 +1228,8 @@ test "whichever backups are restored, the map reads the same" (days: [Day; 4]) w
 
 test "whatever fails, the jobs that are taken back have their regions" with scenarios {
   set_time_limit(120s)
-  with_campaign(() => {
+  with_machine(() => {
+    start_campaign()
     backup = text_of("c/campaign.json")
     answer_first_batch(curved)
     _ = simulate(() => run_command("next c"))
@@ -1364,20 +1402,21 @@ test "--nearest measures along three axes" with scenarios {
   })
 }
 
-// Runs a test's commands on one region, whose nine jobs have these answers.
-fn with_answered_square(options: Str, answers: [Text], scene: fn()) {
-  scenarios.run(main, autostart: false, () => {
-    settings = "--grid 3 --budget 100 --tolerance 3 {options}"
-    expect run_command("init c --axis x=0:8 --axis y=0:8 {settings}").exit_code == 0
-    expect run_command("next c").exit_code == 0
-    answer_first_batch(answers.map(answer => "{answer}\n"))
-    scene()
-  })
+// One region, from 0 to 8 along x and y, with a tolerance of 3.
+fn square(options: Str) -> Setup {
+  Setup {
+    axes: "--axis x=0:8 --axis y=0:8",
+    budget: 100,
+    tolerance: 3,
+    options: "--grid 3 {options}",
+  }
 }
 
 test "a failed point stays empty while its retry is out, and once that's lost" with scenarios {
   answers: List<Text> = ["0", "4", "8", "40", "failed: stiff", "48", "80", "84", "88"]
-  with_answered_square("--threshold 30 --attempts 2", answers, () => {
+  with_machine(() => {
+    start_campaign(square("--threshold 30 --attempts 2"))
+    answer_first_batch(answers.map(answer => "{answer}\n"))
     expect run_command("set c --batch 1").exit_code == 0
     expect run_command("next c --retry-failed").stdout.starts_with("Updated 9 jobs, and issued 1.")
     expect run_command("estimate c -", "x,y\n4,4\n").stdout.lines()[1] == "4,4,,none,awaiting"
@@ -1408,7 +1447,9 @@ test "a failed point stays empty while its retry is out, and once that's lost" w
 test "33.2 between two results of 30.2 is within a tolerance of 3" with scenarios {
   answers: List<Text> = List.filled_by(9, row => if row / 3 == 1 { "33.2" } else { "30.2" })
   (depth, over) = each((3, "rough"), (0, "too_sharp"))
-  with_answered_square("--depth {depth}", answers, () => {
+  with_machine(() => {
+    start_campaign(square("--depth {depth}"))
+    answer_first_batch(answers.map(answer => "{answer}\n"))
     expect run_command("next c") == CommandResult {
       stdout: """
         Updated 9 jobs, and issued 0.
@@ -1428,7 +1469,7 @@ test "33.2 between two results of 30.2 is within a tolerance of 3" with scenario
 }
 
 test "the help describes --nearest" with scenarios {
-  scenarios.run(main, autostart: false, () => {
+  with_machine(() => {
     help = run_command("estimate --help").stdout
     expect help.lines().any(line => line.contains("--nearest") and line.contains("empty estimates"))
   })
