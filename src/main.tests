@@ -250,35 +250,13 @@ test "a list that an error held back has its full time from when it goes out" wi
   })
 }
 
-// A lab that never answers. It knows how long it has had each job since the coarse grid.
-data SilentLab { ages: Map<Text, Duration> = Map() }
-
-// Takes the lists away, and fails the test if it has been given one of their jobs before.
-fn SilentLab.collect_lists(edit self) {
-  for batch in 2..=9 {
-    path = "c/jobs/batch-000{batch}.csv"
-    if read_file(path) is none { continue }
-    for row in rows_of(path) {
-      expect not @ages.has(row[0])
-      @ages[row[0]] = 0s
-    }
-
-    remove_file(path)
-  }
-}
-
-fn SilentLab.wait(edit self, time: Duration) {
-  move_clock(time)
-  for job in @ages.keys() { @ages[job] += time }
-}
-
 test "whatever fails, a job is lost just when the lab has had it for 48 hours" with scenarios {
   set_time_limit(120s)
   is_retry = each(false, true)
   pause = each(30h, 49h)
   with_machine(() => {
     start_campaign()
-    var lab = SilentLab {}
+    var lab = Lab {}
     answer_first_batch(if is_retry { List.filled(9, "lost\n") } else { curved })
     _ = simulate(() => run_command("next c"))
     lab.collect_lists()
@@ -287,7 +265,7 @@ test "whatever fails, a job is lost just when the lab has had it for 48 hours" w
       expect run_command("next c").exit_code == 0
       lab.collect_lists()
       expect rows_of("c/runs.csv")[9..].map(row => "{row[0]} {row[3]}")
-        == lab.ages.map((job, age) => "{job} {if age < 48h { "waiting" } else { "lost" }}")
+        == lab.jobs[9..].map(job => "{job.name} {if job.age < 48h { "waiting" } else { "lost" }}")
     }
   })
 }
@@ -297,13 +275,14 @@ test "whatever fails, a lab that takes its lists away gets each job once" with s
   second = each("status c", "set c --tolerance 2")
   with_machine(() => {
     start_campaign()
-    var lab = SilentLab {}
+    var lab = Lab {}
     answer_first_batch(curved)
     _ = simulate(() => (run_command("next c"), run_command(second)))
     lab.collect_lists()
     expect run_command("next c").exit_code == 0
     lab.collect_lists()
-    expect lab.ages.size == 6 and lab.ages.keys() == rows_of("c/runs.csv")[9..].map(row => row[0])
+    expect lab.jobs.size == 9 + 6
+    expect lab.jobs.map(job => job.name) == rows_of("c/runs.csv").map(row => row[0])
   })
 }
 
@@ -480,31 +459,54 @@ test "a restored backup doesn't hand out a list again" with scenarios {
   })
 }
 
-// A lab that keeps its own books: the row of each job that it was given, and what it answered.
-data AuditedLab { jobs: List<List<Text>> = [], answers: Map<Text, Text> = Map(), lists: Int = 0 }
+// `age` is how long the lab has had the job.
+data GivenJob {
+  name: Text,
+  conditions: List<Text>,
+  result_path: Text,
+  retry_of: Text,
+  age: Duration = 0s,
+  answer: Text? = none,
+}
 
-// Takes the lists away, and fails the test on a repeat that isn't a recorded retry.
-fn AuditedLab.collect_lists(edit self) {
+// A lab that keeps its own books, for a campaign with two axes.
+data Lab { jobs: List<GivenJob> = [], last_batch: Int = 0 }
+
+// Takes the lists away. It fails the test on a job that it has been given before, or on a repeated
+// point that isn't a recorded retry.
+fn Lab.collect_lists(edit self) {
   for batch in 1..=9 {
     path = "c/jobs/batch-{batch.zero_pad(4)}.csv"
     if read_file(path) is none { continue }
-    expect batch > @lists
+    expect batch > @last_batch
     for row in rows_of(path) {
-      earlier = @jobs.filter(job => job[1..3] == row[1..3]).map(job => job[0])
-      expect row[4] == (earlier.last() else "")
-      expect row[0].starts_with("{(@jobs.size + 1).zero_pad(4)}-")
-      @jobs.push(row)
+      job = GivenJob {
+        name: row[0],
+        conditions: row[1..3],
+        result_path: "c/{row[3]}",
+        retry_of: row[4],
+      }
+
+      earlier = @jobs.last_where(other => other.conditions == job.conditions)
+      expect job.retry_of == (earlier?.name else "")
+      expect job.name.starts_with("{(@jobs.size + 1).zero_pad(4)}-")
+      @jobs.push(job)
     }
 
     remove_file(path)
-    @lists = batch
+    @last_batch = batch
   }
 }
 
+fn Lab.wait(edit self, time: Duration) {
+  move_clock(time)
+  for edit job in @jobs { job.age += time }
+}
+
 // Answers most of the jobs that are out, with results rough enough to call for more.
-fn AuditedLab.answer(edit self, seed: Int) {
-  for position, job in @jobs {
-    if @answers.has(job[0]) { continue }
+fn Lab.answer(edit self, seed: Int) {
+  for position, edit job in @jobs {
+    if job.answer is not none { continue }
     answer = match (seed + position) % 8 {
       0 => continue
       1 => "lost"
@@ -512,20 +514,21 @@ fn AuditedLab.answer(edit self, seed: Int) {
       else => "{F64((seed + position * position) % 31) / 3.0}"
     }
 
-    write_file("c/{job[3]}", "{answer}\n")
-    @answers[job[0]] = answer
+    write_file(job.result_path, "{answer}\n")
+    job.answer = answer
   }
 }
 
 // The campaign counts just the jobs that the lab was given, and has only numbers that it reported.
-fn AuditedLab.audit(self) {
+fn Lab.audit(self) {
   expect @jobs.size <= 40
   expect run_command("status c").stdout.contains("Jobs: {@jobs.size} issued")
   runs = rows_of("c/runs.csv")
-  expect runs.map(run => (run[0], run[1], run[2], run[7]))
-    == @jobs.map(job => (job[0], job[1], job[2], job[4]))
-  for run in runs {
-    expect run[4] == if run[3] == "finished" { @answers[run[0]] } else { "" }
+  expect runs.size == @jobs.size
+  for position, job in @jobs {
+    run = runs[position]
+    expect run[0] == job.name and run[1..3] == job.conditions and run[7] == job.retry_of
+    expect if run[3] == "finished" { job.answer == run[4] } else { run[4] == "" }
   }
 }
 
@@ -541,7 +544,7 @@ test "whichever backups are restored, no job is forgotten" (days: [Day; 6]) with
   set_time_limit(120s)
   with_machine(() => {
     init_campaign()
-    var lab = AuditedLab {}, backups = List<Text>()
+    var lab = Lab {}, backups = List<Text>()
     for day in days {
       backups.push(text_of("c/campaign.json"))
       lab.answer(day.seed)
@@ -554,7 +557,7 @@ test "whichever backups are restored, no job is forgotten" (days: [Day; 6]) with
       lab.collect_lists()
       lab.audit()
       for job in lab.jobs {
-        if day.clears_results { write_file("c/{job[3]}", "") }
+        if day.clears_results { write_file(job.result_path, "") }
       }
     }
   })
@@ -688,7 +691,7 @@ test "whatever fails before or after a restore, no job is forgotten" with scenar
   is_restored_first = each(false, true)
   with_machine(() => {
     start_campaign()
-    var lab = AuditedLab {}
+    var lab = Lab {}
     backup = text_of("c/campaign.json")
     lab.collect_lists()
     lab.answer(0)
@@ -701,7 +704,7 @@ test "whatever fails before or after a restore, no job is forgotten" with scenar
     if not is_restored_first { write_file("c/campaign.json", backup) }
     expect run_command("next c --retry-failed").exit_code == 0
     lab.collect_lists()
-    expect lab.lists == 3
+    expect lab.last_batch == 3
     lab.audit()
   })
 }
@@ -782,7 +785,7 @@ test "status says that a list is held back" with scenarios {
 test "whatever fails, status says to wait only for jobs that the lab has" with scenarios {
   with_machine(() => {
     start_campaign()
-    var lab = AuditedLab {}
+    var lab = Lab {}
     answer_first_batch(curved)
     _ = simulate(() => run_command("next c"))
     lab.collect_lists()
@@ -1208,7 +1211,7 @@ test "whichever backups are restored, the map reads the same" (days: [Day; 4]) w
   set_time_limit(120s)
   with_machine(() => {
     init_campaign(Setup { budget: 40 })
-    var lab = AuditedLab {}, backups = List<(Int, Text)>()
+    var lab = Lab {}, backups = List<(Int, Text)>()
     for day in days {
       backups.push((lab.jobs.size, text_of("c/campaign.json")))
       expect run_command("next c").exit_code == 0
