@@ -186,45 +186,38 @@ test "a campaign is never started over" with scenarios {
   })
 }
 
-// Adds the command `standing`. It's `status c` without the advice on a list that's held back, which
-// rightly tells a `next` that stopped from one that finished.
-fn main_with_standing() -> u8 {
-  if Env.args() is not [command] or command != "standing" { return main() }
-  print_standing() catch _ { return exit_stopped }
+// `status` rightly tells a `next` that stopped before handing out its list from one that finished.
+// To compare the two, this prints the advice on a list that's held back as if it had gone out.
+type AsIfHandedOut {}
+
+AsIfHandedOut is Console {
+  forward line
+  fn print(self, text: Str) { Console.print(text.replace(held_advice, waiting_advice)) }
 }
 
-fn print_standing() -> u8 {
-  var campaign = load("c")
-  (arrivals, _) = catch_up("c", edit campaign, Clock.now())
-  Console.print(summary.describe_settings(campaign))
-  Console.print(summary.describe(campaign, campaign.survey(), Clock.now()))
-  warn_about(arrivals, campaign)
-}
-
-fn with_standing(scene: fn()) {
-  scenarios.run(main_with_standing, autostart: false, () => {
-    start_campaign()
-    scene()
-  })
+fn main_as_if_handed_out() -> u8 {
+  with Console = AsIfHandedOut {} { main() }
 }
 
 test "a crash or a failing disk hands out a job list exactly once" with scenarios {
-  with_standing(() => {
+  scenarios.run(main_as_if_handed_out, autostart: false, () => {
+    start_campaign()
     answer_first_batch(curved)
-    check_all_or_nothing("next c", reads: ["standing"], ignored_files: ["c/campaign.json"])
+    check_all_or_nothing("next c", reads: ["status c"], ignored_files: ["c/campaign.json"])
   })
 }
 
 // With their files gone, these results can't be read again to make up for a lost record.
 test "a crash or a failing disk loses no result that only the record holds" with scenarios {
   command = each("next c", "set c --tolerance 2")
-  with_standing(() => {
+  scenarios.run(main_as_if_handed_out, autostart: false, () => {
+    start_campaign()
     answer_first_batch(curved[..3])
     expect run_command("next c").stdout.starts_with("Updated 3 jobs, and issued 0.\n")
     answer_first_batch(curved)
     for row in 0..3 { remove_file(result_path(row)) }
     expect run_command("status c").stdout.contains("(9 finished, 0 waiting")
-    check_all_or_nothing(command, reads: ["standing"], ignored_files: ["c/campaign.json"])
+    check_all_or_nothing(command, reads: ["status c"], ignored_files: ["c/campaign.json"])
   })
 }
 
@@ -761,7 +754,8 @@ test "whatever a folder holds, init refuses it or starts afresh" (found: [Found;
   })
 }
 
-const held_advice = "A job list is held back. Run `nextruns next` now.\n"
+const held_advice = "A job list is held back. Run `nextruns next` now."
+const waiting_advice = "Run `nextruns next` again when more results have arrived."
 
 test "status says that a list is held back" with scenarios {
   with_machine(() => {
@@ -777,7 +771,7 @@ test "status says that a list is held back" with scenarios {
 
       """
     expect run_command("status c")
-      == CommandResult { stdout: small_settings + standing + held_advice }
+      == CommandResult { stdout: "{small_settings}{standing}{held_advice}\n" }
     expect (read_file("c/.lock") is not none) == has_lock_file
   })
 }
@@ -791,14 +785,14 @@ test "whatever fails, status says to wait only for jobs that the lab has" with s
     lab.collect_lists()
     report = run_command("status c").stdout
     advice = if lab.jobs.size == 15 {
-      "Run `nextruns next` again when more results have arrived.\n"
+      waiting_advice
     } else if report.contains("Jobs: 15 issued") {
       held_advice
     } else {
-      "`nextruns next` would issue 6 jobs now.\n"
+      "`nextruns next` would issue 6 jobs now."
     }
 
-    expect report.ends_with("of the map\n{advice}")
+    expect report.ends_with("of the map\n{advice}\n")
   })
 }
 
