@@ -7,18 +7,22 @@ import ./planner
 import ./space { Space }
 import ./verdict { Goal }
 
-// Each axis has 16 steps, and a point's conditions are the same as its steps.
+// Unless it's given other `axes` or a `depth`, each axis has 16 steps, and a point's conditions are
+// the same as its steps.
 pub fn small_campaign(
   budget: Size = 1000,
   batch_size: Int = 1000,
   threshold: F64? = none,
   axis_count: Int = 2,
   coarse_points: Int = 5,
+  depth: Int? = none,
+  tolerance: F64 = 1.0,
+  axes: [Text] = ["x=0:16", "y=0:16", "z=0:16"],
 ) -> Campaign {
-  axes = ["x=0:16", "y=0:16", "z=0:16"].first_items(axis_count).map(text => space.parse_axis(text))
-  goal = Goal { tolerance: 1.0, threshold }
-  policy = Policy { goal, batch_size, lost_after: 48h, attempts: 3 }
-  Campaign(Space(axes, coarse_points, if coarse_points == 3 { 3 } else { 2 }), policy, budget)
+  parsed = axes.first_items(axis_count).map(text => space.parse_axis(text))
+  halvings = depth else if coarse_points == 3 { 3 } else { 2 }
+  policy = Policy { goal: Goal { tolerance, threshold }, batch_size, lost_after: 48h, attempts: 3 }
+  Campaign(Space(parsed, coarse_points, halvings), policy, budget)
 }
 
 // Issues a batch, and returns its points.
@@ -57,41 +61,95 @@ pub fn campaign_with(
   campaign
 }
 
-pub fn draw_outcome(edit rng: random.Rng, setbacks: Int, ozone: Int) -> Outcome {
-  match rng.below(setbacks) {
-    0 => :waiting
-    1 => :failed("")
-    2 => :lost
-    3 => :finished(F64(ozone + rng.below(9)))
-    else => :finished(F64(ozone))
+// Gives a new point `count` jobs. Each is waiting, failed, lost or a little off `ozone` one time in
+// `setbacks`, and otherwise has that number.
+fn draw_jobs(
+  edit rng: random.Rng,
+  edit campaign: Campaign,
+  point: Point,
+  count: Int,
+  setbacks: Int,
+  ozone: Int,
+) {
+  first = campaign.ledger.jobs.size
+  for position in first..first + count {
+    campaign.ledger.issue(point, 1, Moment.epoch())
+    campaign.ledger.record(position, :lost)
+  }
+
+  for position in first..first + count {
+    campaign.ledger.record(position, match rng.below(setbacks) {
+      0 => :waiting
+      1 => :failed("")
+      2 => :lost
+      3 => :finished(F64(ozone + rng.below(9)))
+      else => :finished(F64(ozone))
+    })
   }
 }
 
-// A plane with bumps, gaps, retries and late results, on regions that are split at random. Some
-// splits are left out, as they are after a restore. The numbers are whole, so ties occur.
-pub fn draw_campaign(edit rng: random.Rng) -> Campaign {
-  axis_count = 2 + rng.below(2)
-  var campaign = small_campaign(axis_count: axis_count, coarse_points: 3 + 2 * rng.below(2))
+// Tries `count` splits, of any region or of the one that has `target`, and returns the points that
+// the regions then have. The campaign keeps only the first `kept`, as when a backup is restored and
+// regions.csv is missing or bad.
+fn draw_splits(
+  edit rng: random.Rng,
+  edit campaign: Campaign,
+  count: Int,
+  kept: Int,
+  target: Point? = none,
+) -> Set<Point> {
   var mesh = copy campaign.mesh
-  (kept, setbacks) = (rng.below(12), [6, 20, 200][rng.below(3)])
-  for count in 0..rng.below(12) {
-    split = Split { region: rng.below(mesh.regions.size), axis: rng.below(axis_count) }
+  for done in 0..count {
+    region = if target is some(point) {
+      mesh.regions.find_where(it => it.contains(point)) else panic("the map is whole")
+    } else {
+      rng.below(mesh.regions.size)
+    }
+
+    split = Split { region, axis: rng.below(campaign.space.axes.size) }
     if mesh.allows(split) { mesh.split(split) }
-    if count < kept { campaign.mesh = mesh }
+    if done < kept { campaign.mesh = mesh }
   }
 
-  for point in Set.of(mesh.regions.flat_map(region => region.sample_points())) {
-    if rng.below(setbacks) == 0 { continue }
-    ozone = 10 + point[0] + 2 * point[1] - point[2] / 2
-    first = campaign.ledger.jobs.size
-    for _ in 0..if rng.below(5) == 0 { 2 } else { 1 } {
-      campaign.ledger.issue(point, 1, Moment.epoch())
-      campaign.ledger.record(campaign.ledger.jobs.size - 1, :lost)
-    }
+  Set.of(mesh.regions.flat_map(region => region.sample_points()))
+}
 
-    for position in first..campaign.ledger.jobs.size {
-      campaign.ledger.record(position, draw_outcome(edit rng, setbacks, ozone))
-    }
+// A plane with bumps, gaps, retries and late results, on regions that are split at random. The
+// numbers are whole, so ties occur.
+pub fn draw_campaign(edit rng: random.Rng) -> Campaign {
+  var campaign = small_campaign(axis_count: 2 + rng.below(2), coarse_points: 3 + 2 * rng.below(2))
+  (kept, setbacks, splits) = (rng.below(12), [6, 20, 200][rng.below(3)], rng.below(12))
+  for point in draw_splits(edit rng, edit campaign, splits, kept) {
+    if rng.below(setbacks) == 0 { continue }
+    count = if rng.below(5) == 0 { 2 } else { 1 }
+    ozone = 10 + point[0] + 2 * point[1] - point[2] / 2
+    draw_jobs(edit rng, edit campaign, point, count, setbacks, ozone)
+  }
+
+  campaign
+}
+
+// Regions that narrow toward one point, at any depth, beside much wider ones. Each of their points
+// has one job.
+pub fn draw_narrowing_campaign(edit rng: random.Rng) -> Campaign {
+  (axis_count, depth) = (2 + rng.below(2), rng.below(27))
+  var campaign = small_campaign(
+    budget: 3000,
+    axis_count: axis_count,
+    coarse_points: 3 + 2 * rng.below(5 - axis_count),
+    depth: depth,
+    tolerance: 3.0,
+  )
+
+  var target: Point = [0, 0, 0]
+  for axis in 0..axis_count {
+    steps = campaign.space.steps
+    target[axis] = if rng.below(2) == 0 { steps / 2 } else { rng.below(steps + 1) }
+  }
+
+  (kept, setbacks) = (rng.below(120), [6, 60][rng.below(2)])
+  for point in draw_splits(edit rng, edit campaign, 60, kept, target) {
+    draw_jobs(edit rng, edit campaign, point, count: 1, setbacks: setbacks, ozone: 40)
   }
 
   campaign

@@ -1,7 +1,7 @@
 import random
 import ./grid { Split }
 import ./lab {
-  answer_waiting, draw_campaign, draw_outcome, next_points, run_to_end, small_campaign,
+  answer_waiting, draw_campaign, draw_narrowing_campaign, next_points, run_to_end, small_campaign,
 }
 
 fn drawn(campaign: Campaign) -> Text { draw(campaign, Atlas(campaign)) }
@@ -10,14 +10,6 @@ fn ozone_pictures(campaign: Campaign) -> List<Text> {
   pictures = drawn(campaign).split_text("crispEdges").map(rest => "{rest.cut_text("</g>").0}")
   expect pictures.size > 1
   pictures[1..]
-}
-
-// Each axis goes from 0 to 8, and the tolerance is 3.
-fn campaign_to_depth(axis_count: Int, depth: Int, coarse_points: Int = 5) -> Campaign {
-  axes = ["x=0:8", "y=0:8", "z=0:8"].first_items(axis_count).map(text => space.parse_axis(text))
-  var campaign = Campaign(Space(axes, coarse_points, depth), small_campaign().policy, 3000)
-  campaign.policy.goal.tolerance = 3.0
-  campaign
 }
 
 test "a failure is marked, and isn't on the color scale" {
@@ -39,7 +31,7 @@ test "a failure is marked, and isn't on the color scale" {
 }
 
 test "a coarse region doesn't paint over the failures of a finer one below it" {
-  var campaign = campaign_to_depth(axis_count: 3, depth: 1)
+  var campaign = small_campaign(axis_count: 3, depth: 1, tolerance: 3.0)
   run_to_end(edit campaign, (x, _, z) => {
     if z == 4.0 and [1.0, 3.0, 5.0, 7.0].has(x) { return :failed("") }
     :finished(if z == 0.0 and [2.0, 6.0].has(x) { 50.0 } else { 40.0 })
@@ -188,10 +180,15 @@ fn Marks.hidden_share(self, position: Size) -> F64 {
   F64(hidden) / 200.0
 }
 
-test "a line of regions that are too sharp shows between the dots" {
-  var campaign = campaign_to_depth(axis_count: 2, depth: 6)
+// A finished campaign of 256 steps, with a jump along a diagonal.
+fn cliff() -> Campaign {
+  var campaign = small_campaign(budget: 3000, depth: 6, tolerance: 3.0)
   run_to_end(edit campaign, (x, y, _) => :finished(if x + y > 96.0 { 80.0 } else { 40.0 }))
-  marks = region_panels(campaign)[0]
+  campaign
+}
+
+test "a line of regions that are too sharp shows between the dots" {
+  marks = region_panels(cliff())[0]
   expect marks.dots.size == 1209
   expect marks.regions.count(region => region.rect.fill == status_color(:too_sharp)) == 97
   for position, region in marks.regions {
@@ -200,8 +197,7 @@ test "a line of regions that are too sharp shows between the dots" {
 }
 
 test "only dots and outlines shrink, and only near fine regions" {
-  var campaign = campaign_to_depth(axis_count: 2, depth: 6)
-  run_to_end(edit campaign, (x, y, _) => :finished(if x + y > 96.0 { 80.0 } else { 40.0 }))
+  var campaign = cliff()
   marks = region_panels(campaign)[0]
   expect marks.dots.has(Dot { x: 300.0, y: 100.0, radius: 1.6 })
   expect marks.dots.has(Dot { x: 75.0, y: 325.0, radius: 0.4 })
@@ -210,34 +206,6 @@ test "only dots and outlines shrink, and only near fine regions" {
   outcome: Outcome = each(:waiting, :failed(""), :lost)
   campaign.ledger.record(campaign.ledger.latest[[48, 48, 0]], outcome)
   expect drawn(campaign).contains(marker(75.0, 325.0, outcome).text())
-}
-
-// Regions that narrow toward one point, at any depth, beside much wider ones. The later splits may
-// be left out, as after a restore with no regions.csv.
-fn draw_narrowing_campaign(edit rng: random.Rng) -> Campaign {
-  axis_count = 2 + rng.below(2)
-  var campaign = campaign_to_depth(axis_count, rng.below(27), 3 + 2 * rng.below(5 - axis_count))
-  var target: Point = [0, 0, 0], mesh = copy campaign.mesh
-  for axis in 0..axis_count {
-    steps = campaign.space.steps
-    target[axis] = if rng.below(2) == 0 { steps / 2 } else { rng.below(steps + 1) }
-  }
-
-  kept = rng.below(120)
-  for count in 0..60 {
-    region = mesh.regions.find_where(it => it.contains(target)) else panic("the map is whole")
-    split = Split { region, axis: rng.below(axis_count) }
-    if mesh.allows(split) { mesh.split(split) }
-    if count < kept { campaign.mesh = mesh }
-  }
-
-  setbacks = [6, 60][rng.below(2)]
-  for point in Set.of(mesh.regions.flat_map(region => region.sample_points())) {
-    campaign.ledger.issue(point, 1, Moment.epoch())
-    campaign.ledger.record(campaign.ledger.jobs.size - 1, draw_outcome(edit rng, setbacks, 40))
-  }
-
-  campaign
 }
 
 test "dots and outlines hide at most half of any unresolved region" (seed: u64) {
@@ -256,13 +224,9 @@ test "dots and outlines hide at most half of any unresolved region" (seed: u64) 
     == campaign.ledger.jobs.count(job => job.outcome is :finished(_))
 }
 
-fn campaign_over(axes: [Text]) -> Campaign {
-  conditions = Space(axes.map(text => space.parse_axis(text)), 5, 2)
-  Campaign(conditions, small_campaign().policy, 125)
-}
-
 test "a narrow axis has labels that tell its levels apart" {
-  svg = drawn(campaign_over(["kelvin=298.1:298.2", "voc=0:80", "ch4=1.8001:1.8005"]))
+  axes: List<Text> = ["kelvin=298.1:298.2", "voc=0:80", "ch4=1.8001:1.8005"]
+  svg = drawn(small_campaign(axis_count: 3, axes: axes))
   expect svg.contains(each(">298.125<", ">298.15<", "at ch4 = 1.8002<", "ch4 1.80015 to 1.80025<"))
 }
 
@@ -286,7 +250,7 @@ test "each number on the map says where it is in its range" (
   low = if is_negative and not is_log { -size } else { size }
   high = low + size / F64(10).pow(F64(narrowness))
   range = "{low}:{high}{if is_log { ":log" } else { "" }}"
-  svg = drawn(campaign_over(["x={range}", "y={range}", "z={range}"]))
+  svg = drawn(small_campaign(axis_count: 3, axes: ["x={range}", "y={range}", "z={range}"]))
 
   // Each row has its level and its ticks on the left, and its slab and its ticks on the right.
   ticks = List.filled_by(10, index => F64(index / 2) / 4.0)
