@@ -84,9 +84,7 @@ fn allowed_colors(campaign: Campaign, atlas: Atlas, scale: Scale, at: [F64; 3]) 
   colors
 }
 
-test "each tile shows what estimate gives at its middle" (seed: u64) {
-  var rng = random.new(seed)
-  campaign = draw_campaign(edit rng)
+fn expect_tiles_show_estimates(edit rng: random.Rng, campaign: Campaign) {
   atlas = Atlas(campaign)
   scale = color_scale(campaign.ledger.samples()) else {
     expect not drawn(campaign).contains("crispEdges")
@@ -102,6 +100,20 @@ test "each tile shows what estimate gives at its middle" (seed: u64) {
       expect allowed_colors(campaign, atlas, scale, [x / 25.0, 16.0 - y / 25.0, z]).has(shown)
     }
   }
+}
+
+test "each tile shows what estimate gives at its middle" (seed: u64) {
+  var rng = random.new(seed)
+  campaign = draw_campaign(edit rng)
+  expect_tiles_show_estimates(edit rng, campaign)
+}
+
+test "a campaign with no results has no tiles" {
+  var rng = random.new(0), campaign = small_campaign(axis_count: each(2, 3))
+  outcome: Outcome = each(:waiting, :failed(""), :lost)
+  _ = next_points(edit campaign)
+  answer_waiting(edit campaign, (_, _, _) => outcome)
+  expect_tiles_show_estimates(edit rng, campaign)
 }
 
 test "a late result is in the ozone picture, whether its retry is out, failed or lost" {

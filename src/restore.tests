@@ -103,9 +103,10 @@ test "a job that couldn't have followed from the record is refused" {
     == BadLine { line: bad_line, flaw: :impossible }
 }
 
-test "a damaged byte is refused at its line, or read as it stands" (position: u16, byte: u8) {
+// Puts the byte in place of one in runs.csv.
+fn expect_refused_or_read(position: Int, byte: u8) {
   var campaign = backup(), contents = tables.runs(latest()).into_bytes()
-  index = Int(position) % contents.size
+  index = position % contents.size
   contents[index] = byte
   line = contents[..index].split('\n').count()
   _ = take_back(edit campaign, parse(contents)) catch bad {
@@ -124,10 +125,17 @@ test "a damaged byte is refused at its line, or read as it stands" (position: u1
   expect parse(tables.runs(campaign)) == parse(contents)
 }
 
+test "a damaged byte is refused at its line, or read as it stands" (position: u16, byte: u8) {
+  expect_refused_or_read(position, byte)
+}
+
 test "a stray newline can leave a valid line above the bad one" {
   (line, before, after) = each((10, "0009-", "\n009-"), (6, "\"failed:", "\nfailed:"))
   expect refusal(edited(line, before, after), backup())
     == BadLine { line: line + 1, flaw: :unreadable }
+
+  position = tables.runs(latest()).bytes.find_bytes(before) else panic("it was just edited")
+  expect_refused_or_read(position, '\n')
 }
 
 test "a note that isn't UTF-8 is refused" {
