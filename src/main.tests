@@ -3,7 +3,10 @@ import server/scenarios {
   CommandResult, check_all_or_nothing, check_concurrent, main_host, move_clock, read_file,
   remove_file, run_command, write_file,
 }
-import ./grid { Point }
+import ./grid { Point, Split }
+import ./lab { small_campaign }
+import ./ledger { Outcome }
+import ./saved
 
 fn with_machine(scene: fn()) { scenarios.run(main, autostart: false, scene) }
 
@@ -796,103 +799,97 @@ test "whatever fails, status says to wait only for jobs that the lab has" with s
   })
 }
 
-// Runs a test's commands on a record with a coarse grid of 3 points. `settings` and each job's
-// outcome are JSON.
-fn with_record(settings: Str, batches: [List<(Point, Text)>], scene: fn()) {
-  var jobs = List<Text>(), latest = Map<Point, Int>()
+// Saves the campaign with these jobs, of which none is ever lost by silence.
+fn write_record(take campaign: Campaign, batches: [List<(Point, Outcome)>]) {
+  campaign.policy.lost_after = 876000h
   for index, batch in batches {
     for (point, outcome) in batch {
-      retry = if latest.get(point) is some(original) { "\"retry_of\":{original}," } else { "" }
-      latest[point] = jobs.size
-      jobs.push(
-        "\{\"point\":{point},\"batch\":{index + 1},\"issued_at\":\"2026-01-05T09:00:00Z\","
-          + "{retry}\"outcome\":{outcome}}"
-      )
+      campaign.ledger.issue(point, index + 1, Moment.epoch())
+      campaign.ledger.record(campaign.ledger.jobs.size - 1, outcome)
     }
   }
 
-  with_machine(() => {
-    write_file("c/results/.keep", "")
-    write_file(
-      "c/campaign.json",
-      "\{{settings},\"coarse_points\":3,\"budget\":40,\"jobs\":[{jobs.join(",")}]}\n",
-    )
-    scene()
-  })
+  write_file("c/results/.keep", "")
+  write_file("c/campaign.json", saved.encode(campaign))
 }
 
-fn policy_json(goal: Str) -> Text {
-  "\"policy\":\{\"goal\":{goal},\"batch_size\":25,\"lost_after\":3153600000,\"attempts\":3}"
+// A campaign that begins with one region, which is 8 steps wide at the usual depth.
+fn one_region(
+  axes: [Text],
+  depth: Int = 2,
+  tolerance: F64 = 3.0,
+  threshold: F64? = none,
+) -> Campaign {
+  small_campaign(
+    threshold: threshold,
+    axis_count: axes.size,
+    coarse_points: 3,
+    depth: depth,
+    tolerance: tolerance,
+    axes: axes,
+  )
 }
 
-fn finished(ozone: Int) -> Text { "\{\"finished\":{ozone}}" }
+// The first region's own points, in the order of its job list.
+fn coarse_batch(campaign: Campaign, outcome_at: fn(Point) -> Outcome) -> List<(Point, Outcome)> {
+  campaign.mesh.regions[0].sample_points().map(point => (point, outcome_at(point)))
+}
 
 // One settled region, with a log axis and no threshold.
-fn with_settled_map(scene: fn()) {
-  settings = `"axes":[{"name":"nox","low":0,"high":8,"is_log":false},`
-    + `{"name":"voc","low":1,"high":10000,"is_log":true}],"depth":2,"splits":[],`
-    + policy_json(`{"tolerance":3}`)
-  numbers = [10, 20, 30, 30, 40, 52, 50, 60, 70]
-  coarse: List<(Point, Text)> =
-    List.filled_by(9, at => ([at / 3 * 4, at % 3 * 4, 0], finished(numbers[at])))
-  with_record(settings, [coarse], scene)
+fn write_settled_map() {
+  campaign = one_region(["nox=0:8", "voc=1:10000:log"])
+  numbers = [[10.0, 20.0, 30.0], [30.0, 40.0, 52.0], [50.0, 60.0, 70.0]]
+  coarse = coarse_batch(campaign, point => :finished(numbers[point[0] / 4][point[1] / 4]))
+  write_record(campaign, [coarse])
 }
 
 // Three regions, with two failures, two jobs out, and one result that the record doesn't have yet.
-fn with_unfinished_map(scene: fn()) {
-  settings = `"axes":[{"name":"nox","low":0,"high":8,"is_log":false},`
-    + `{"name":"voc","low":0,"high":8,"is_log":false}],"depth":2,`
-    + `"splits":[{"region":0,"axis":0},{"region":1,"axis":1}],`
-    + policy_json(`{"tolerance":3,"threshold":50}`)
-  (waiting, failed): (Text, Text) = (`"waiting"`, `{"failed":"failed: stiff"}`)
-  batches: List<List<(Point, Text)>> = [
-    List.filled_by(9, at => {
-      ([at / 3 * 4, at % 3 * 4, 0], if at == 8 { failed } else { finished([10, 30, 70][at / 3]) })
-    }),
-    [
-      ([2, 0, 0], finished(20)),
-      ([2, 4, 0], finished(20)),
-      ([2, 8, 0], finished(20)),
-      ([6, 0, 0], waiting),
-      ([6, 4, 0], finished(46)),
-      ([6, 8, 0], finished(62)),
-    ],
-    [
-      ([4, 2, 0], waiting),
-      ([6, 2, 0], waiting),
-      ([8, 2, 0], finished(70)),
-      ([4, 6, 0], finished(30)),
-      ([6, 6, 0], failed),
-      ([8, 6, 0], finished(70)),
-    ],
+fn write_unfinished_map() {
+  var campaign = one_region(["nox=0:8", "voc=0:8"], threshold: 50.0)
+  failed = Outcome.failed("failed: stiff")
+  coarse = coarse_batch(campaign, point => {
+    if point == [8, 8, 0] { failed } else { :finished([10.0, 30.0, 70.0][point[0] / 4]) }
+  })
+
+  campaign.mesh.split(Split { region: 0, axis: 0 })
+  second: List<(Point, Outcome)> = [
+    ([2, 0, 0], :finished(20.0)),
+    ([2, 4, 0], :finished(20.0)),
+    ([2, 8, 0], :finished(20.0)),
+    ([6, 0, 0], :waiting),
+    ([6, 4, 0], :finished(46.0)),
+    ([6, 8, 0], :finished(62.0)),
   ]
 
-  with_record(settings, batches, () => {
-    write_file("c/results/0016-bed6e1.txt", "32\n")
-    scene()
-  })
+  campaign.mesh.split(Split { region: 1, axis: 1 })
+  third: List<(Point, Outcome)> = [
+    ([4, 2, 0], :waiting),
+    ([6, 2, 0], :waiting),
+    ([8, 2, 0], :finished(70.0)),
+    ([4, 6, 0], :finished(30.0)),
+    ([6, 6, 0], failed),
+    ([8, 6, 0], :finished(70.0)),
+  ]
+
+  write_record(campaign, [coarse, second, third])
+  write_file("c/results/0016-bed6e1.txt", "32\n")
 }
 
 // Three axes. The first job's result came after its retry went out, and the last's is cut short.
-fn with_solid_map(scene: fn()) {
-  settings = `"axes":[{"name":"nox","low":1,"high":10,"is_log":true},`
-    + `{"name":"voc","low":0,"high":80,"is_log":false},`
-    + `{"name":"kelvin","low":280,"high":320,"is_log":false}],"depth":1,"splits":[],`
-    + policy_json(`{"tolerance":3}`)
-  coarse: List<(Point, Text)> = List.filled_by(27, at => {
-    (x, y, z) = (at / 9 * 2, at / 3 % 3 * 2, at % 3 * 2)
-    ([x, y, z], if at == 0 { `"lost"` } else { finished(20 + 2 * x + y * z) })
+fn write_solid_map() {
+  campaign = one_region(["nox=1:10:log", "voc=0:80", "kelvin=280:320"], depth: 1)
+  coarse = coarse_batch(campaign, point => {
+    if point == [0, 0, 0] { :lost } else { :finished(F64(20 + 2 * point[0] + point[1] * point[2])) }
   })
 
-  with_record(settings, [coarse, [([0, 0, 0], `"waiting"`)]], () => {
-    write_file("c/results/0001-9e374e.txt", "28\n")
-    write_file("c/results/0027-9b98bf.txt", "9")
-    scene()
-  })
+  write_record(campaign, [coarse, [([0, 0, 0], :waiting)]])
+  write_file("c/results/0001-9e374e.txt", "28\n")
+  write_file("c/results/0027-9b98bf.txt", "9")
 }
 
 test "estimate adds three columns to a file's rows" with scenarios {
-  with_settled_map(() => {
+  with_machine(() => {
+    write_settled_map()
     write_file(
       "sites.csv",
       """
@@ -922,7 +919,8 @@ test "estimate adds three columns to a file's rows" with scenarios {
 }
 
 test "estimate works around failures and jobs that are out, and saves nothing" with scenarios {
-  with_unfinished_map(() => {
+  with_machine(() => {
+    write_unfinished_map()
     before = text_of("c/campaign.json")
     input = "nox,voc\n1,1\n3,1\n4,1\n4,2\n5,1\n6,2\n5,4\n5,5\n6,6\n8,5\n8,7\n4,7\n"
     expect run_command("estimate c -", input) == CommandResult {
@@ -949,7 +947,8 @@ test "estimate works around failures and jobs that are out, and saves nothing" w
 }
 
 test "estimate reads three axes, and warns as status does" with scenarios {
-  with_solid_map(() => {
+  with_machine(() => {
+    write_solid_map()
     write_file(
       "q.csv",
       "kelvin,nox,voc\r\n280,1,0\r\n300,3.16227766017,40\r\n\r\n290,1.77827941004,20\r\n"
@@ -983,7 +982,8 @@ test "a result is written in full, and an interpolated number with 12 digits" wi
 }
 
 test "bad input stops estimate before it prints anything" with scenarios {
-  with_settled_map(() => {
+  with_machine(() => {
+    write_settled_map()
     expect run_command("estimate c -", "nox,voc\n2,10\n3,NaN\n")
       == refusal("standard input: line 3: voc isn't a finite number")
     expect run_command("estimate c q.csv") == refusal(`"q.csv": no such file or folder`)
@@ -994,14 +994,16 @@ test "bad input stops estimate before it prints anything" with scenarios {
 }
 
 test "estimate names an axis that its input lacks" with scenarios {
-  with_solid_map(() => {
+  with_machine(() => {
+    write_solid_map()
     expect run_command("estimate c -", "nox,voc\n2,10\n")
       == refusal("standard input: the header doesn't name the axis kelvin")
   })
 }
 
 test "crossings lists a level, and needs one if there's no threshold" with scenarios {
-  with_settled_map(() => {
+  with_machine(() => {
+    write_settled_map()
     expect run_command("crossings c --level 40") == CommandResult {
       stdout: """
         nox,voc,along,from,to,region
@@ -1023,7 +1025,8 @@ test "crossings lists a level, and needs one if there's no threshold" with scena
 }
 
 test "crossings lists the threshold while jobs are out, unless it's given a level" with scenarios {
-  with_unfinished_map(() => {
+  with_machine(() => {
+    write_unfinished_map()
     expect run_command("crossings c") == CommandResult {
       stdout: """
         nox,voc,along,from,to,region
@@ -1041,7 +1044,8 @@ test "crossings lists the threshold while jobs are out, unless it's given a leve
 }
 
 test "a crossing that's printed on a border has the border's status" with scenarios {
-  with_unfinished_map(() => {
+  with_machine(() => {
+    write_unfinished_map()
     expect run_command("crossings c --level 29.9999999").stdout.lines()[1]
       == "3.99999998,0,nox,2,4,settled"
     expect run_command("crossings c --level 29.9999999999999").stdout.lines()[1]
@@ -1242,24 +1246,16 @@ test "whatever fails, the jobs that are taken back have their regions" with scen
 }
 
 // One region, 8 steps wide, whose jobs are all out. The jobs at `retried` are out a second time.
-fn with_awaited_map(axis_count: Int, retried: [Point], scene: fn()) {
-  axes = [
-    `{"name":"nox","low":0,"high":8,"is_log":false}`,
-    `{"name":"voc","low":1,"high":10000,"is_log":true}`,
-    `{"name":"kelvin","low":280,"high":320,"is_log":false}`,
-  ]
-  settings = `"axes":[`
-    + axes[..axis_count].join(",")
-    + `],"depth":2,"splits":[],`
-    + policy_json(`{"tolerance":100}`)
-  points = grid.coarse_regions(axis_count, 1, 8)[0].sample_points()
-  coarse: List<(Point, Text)> =
-    points.map(point => (point, if retried.has(point) { `"lost"` } else { `"waiting"` }))
-  with_record(settings, [coarse, retried.map(point => (point, `"waiting"`))], scene)
+fn write_awaited_map(axis_count: Int = 2, retried: [Point] = []) {
+  axes: List<Text> = ["nox=0:8", "voc=1:10000:log", "kelvin=280:320"]
+  campaign = one_region(axes[..axis_count], tolerance: 100.0)
+  coarse = coarse_batch(campaign, point => if retried.has(point) { :lost } else { :waiting })
+  write_record(campaign, [coarse, retried.map(point => (point, Outcome.waiting))])
 }
 
 test "--nearest fills nothing until a simulation has finished" with scenarios {
-  with_awaited_map(2, retried: [], () => {
+  with_machine(() => {
+    write_awaited_map()
     expect run_command("estimate c - --nearest", "nox,voc\n4,100\n1,5\n9,100\n") == CommandResult {
       stdout: """
         nox,voc,estimate,basis,region
@@ -1273,7 +1269,8 @@ test "--nearest fills nothing until a simulation has finished" with scenarios {
 }
 
 test "--nearest fills the empty rows inside the ranges, and changes no other" with scenarios {
-  with_awaited_map(2, retried: [], () => {
+  with_machine(() => {
+    write_awaited_map()
     write_file("c/results/0001-e0363d.txt", "10\n")
     write_file("c/results/0004-46b723.txt", "20\n")
     write_file("c/results/0003-9eebff.txt", "30.123456789012344\n")
@@ -1315,7 +1312,8 @@ test "--nearest fills the empty rows inside the ranges, and changes no other" wi
 }
 
 test "--nearest fills the hole around a failed point, but not the point itself" with scenarios {
-  with_awaited_map(2, retried: [], () => {
+  with_machine(() => {
+    write_awaited_map()
     write_file("c/results/0001-e0363d.txt", "10\n")
     write_file("c/results/0002-4175b3.txt", "15\n")
     write_file("c/results/0003-9eebff.txt", "30.123456789012344\n")
@@ -1351,7 +1349,8 @@ test "--nearest fills the hole around a failed point, but not the point itself" 
 }
 
 test "--nearest uses a late result until its retry's arrives, and warns as usual" with scenarios {
-  with_awaited_map(2, retried: [[4, 4, 0]], () => {
+  with_machine(() => {
+    write_awaited_map(retried: [[4, 4, 0]])
     write_file("c/results/0001-e0363d.txt", "10\n")
     write_file("c/results/0005-51d4c1.txt", "40\n")
     expect run_command("estimate c - --nearest", "nox,voc\n5,200\n1,2\n4,100\n") == CommandResult {
@@ -1376,7 +1375,8 @@ test "--nearest uses a late result until its retry's arrives, and warns as usual
 }
 
 test "--nearest measures along three axes" with scenarios {
-  with_awaited_map(3, retried: [], () => {
+  with_machine(() => {
+    write_awaited_map(axis_count: 3)
     write_file("c/results/0001-b243b4.txt", "10\n")
     write_file("c/results/0003-d1d6a8.txt", "12\n")
     write_file("c/results/0014-73109b.txt", "50\n")
