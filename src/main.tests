@@ -3,46 +3,42 @@ import server/scenarios {
   CommandResult, check_all_or_nothing, check_concurrent, main_host, move_clock, read_file,
   remove_file, run_command, write_file,
 }
-import ./grid { Point, Split }
-import ./lab { small_campaign }
-import ./ledger { Outcome }
-import ./saved
 
-fn with_machine(scene: fn()) { scenarios.run(main, autostart: false, scene) }
+pub fn with_machine(scene: fn()) { scenarios.run(main, autostart: false, scene) }
 
 // What `init` is given. By default, the coarse grid's 9 jobs make one region and fill one batch.
-data Setup {
+pub data Setup {
   axes: Text = "--axis nox=1:100:log --axis voc=0:80",
   budget: Int = 20,
   tolerance: Int = 1,
   options: Text = "--grid 3 --batch 9",
 }
 
-fn Setup.command(self) -> Text {
+pub fn Setup.command(self) -> Text {
   "init c {@axes} --budget {@budget} --tolerance {@tolerance} {@options}"
 }
 
-fn init_campaign(setup: Setup = Setup {}) { expect run_command(setup.command()).exit_code == 0 }
+pub fn init_campaign(setup: Setup = Setup {}) { expect run_command(setup.command()).exit_code == 0 }
 
 // This also hands out the first job list.
-fn start_campaign(setup: Setup = Setup {}) {
+pub fn start_campaign(setup: Setup = Setup {}) {
   init_campaign(setup)
   expect run_command("next c").exit_code == 0
 }
 
-fn text_of(path: Str) -> Text { read_file(path) else panic("{path} is missing") }
+pub fn text_of(path: Str) -> Text { read_file(path) else panic("{path} is missing") }
 
-fn rows_of(path: Str) -> List<List<Text>> {
+pub fn rows_of(path: Str) -> List<List<Text>> {
   text_of(path).lines()[1..].map(line => line.split(',').map(cell => "{cell}"))
 }
 
-fn result_path(row: Int) -> Text { "c/{rows_of("c/jobs/batch-0001.csv")[row][3]}" }
+pub fn result_path(row: Int) -> Text { "c/{rows_of("c/jobs/batch-0001.csv")[row][3]}" }
 
-fn answer_first_batch(answers: [Text]) {
+pub fn answer_first_batch(answers: [Text]) {
   for row, answer in answers { write_file(result_path(row), answer) }
 }
 
-const curved: List<Text> = ["0\n", "0\n", "0\n", "9\n", "9\n", "9\n", "0\n", "0\n", "0\n"]
+pub const curved: List<Text> = ["0\n", "0\n", "0\n", "9\n", "9\n", "9\n", "0\n", "0\n", "0\n"]
 
 test "the first job list is the coarse grid" with scenarios {
   with_machine(() => {
@@ -173,7 +169,7 @@ test "a file that no job list names is reported and ignored" with scenarios {
   })
 }
 
-fn refusal(message: Str) -> CommandResult {
+pub fn refusal(message: Str) -> CommandResult {
   CommandResult { exit_code: 2, stderr: "nextruns: {message}\n" }
 }
 
@@ -799,260 +795,6 @@ test "whatever fails, status says to wait only for jobs that the lab has" with s
   })
 }
 
-// Saves the campaign with these jobs, of which none is ever lost by silence.
-fn write_record(take campaign: Campaign, batches: [List<(Point, Outcome)>]) {
-  campaign.policy.lost_after = 876000h
-  for index, batch in batches {
-    for (point, outcome) in batch {
-      campaign.ledger.issue(point, index + 1, Moment.epoch())
-      campaign.ledger.record(campaign.ledger.jobs.size - 1, outcome)
-    }
-  }
-
-  write_file("c/results/.keep", "")
-  write_file("c/campaign.json", saved.encode(campaign))
-}
-
-// A campaign that begins with one region, which is 8 steps wide at the usual depth.
-fn one_region(
-  axes: [Text],
-  depth: Int = 2,
-  tolerance: F64 = 3.0,
-  threshold: F64? = none,
-) -> Campaign {
-  small_campaign(
-    threshold: threshold,
-    axis_count: axes.size,
-    coarse_points: 3,
-    depth: depth,
-    tolerance: tolerance,
-    axes: axes,
-  )
-}
-
-// The first region's own points, in the order of its job list.
-fn coarse_batch(campaign: Campaign, outcome_at: fn(Point) -> Outcome) -> List<(Point, Outcome)> {
-  campaign.mesh.regions[0].sample_points().map(point => (point, outcome_at(point)))
-}
-
-// One settled region, with a log axis and no threshold.
-fn write_settled_map() {
-  campaign = one_region(["nox=0:8", "voc=1:10000:log"])
-  numbers = [[10.0, 20.0, 30.0], [30.0, 40.0, 52.0], [50.0, 60.0, 70.0]]
-  coarse = coarse_batch(campaign, point => :finished(numbers[point[0] / 4][point[1] / 4]))
-  write_record(campaign, [coarse])
-}
-
-// Three regions, with two failures, two jobs out, and one result that the record doesn't have yet.
-fn write_unfinished_map() {
-  var campaign = one_region(["nox=0:8", "voc=0:8"], threshold: 50.0)
-  failed = Outcome.failed("failed: stiff")
-  coarse = coarse_batch(campaign, point => {
-    if point == [8, 8, 0] { failed } else { :finished([10.0, 30.0, 70.0][point[0] / 4]) }
-  })
-
-  campaign.mesh.split(Split { region: 0, axis: 0 })
-  second: List<(Point, Outcome)> = [
-    ([2, 0, 0], :finished(20.0)),
-    ([2, 4, 0], :finished(20.0)),
-    ([2, 8, 0], :finished(20.0)),
-    ([6, 0, 0], :waiting),
-    ([6, 4, 0], :finished(46.0)),
-    ([6, 8, 0], :finished(62.0)),
-  ]
-
-  campaign.mesh.split(Split { region: 1, axis: 1 })
-  third: List<(Point, Outcome)> = [
-    ([4, 2, 0], :waiting),
-    ([6, 2, 0], :waiting),
-    ([8, 2, 0], :finished(70.0)),
-    ([4, 6, 0], :finished(30.0)),
-    ([6, 6, 0], failed),
-    ([8, 6, 0], :finished(70.0)),
-  ]
-
-  write_record(campaign, [coarse, second, third])
-  write_file("c/results/0016-bed6e1.txt", "32\n")
-}
-
-// Three axes. The first job's result came after its retry went out, and the last's is cut short.
-fn write_solid_map() {
-  campaign = one_region(["nox=1:10:log", "voc=0:80", "kelvin=280:320"], depth: 1)
-  coarse = coarse_batch(campaign, point => {
-    if point == [0, 0, 0] { :lost } else { :finished(F64(20 + 2 * point[0] + point[1] * point[2])) }
-  })
-
-  write_record(campaign, [coarse, [([0, 0, 0], :waiting)]])
-  write_file("c/results/0001-9e374e.txt", "28\n")
-  write_file("c/results/0027-9b98bf.txt", "9")
-}
-
-test "estimate adds three columns to a file's rows" with scenarios {
-  with_machine(() => {
-    write_settled_map()
-    write_file(
-      "sites.csv",
-      """
-        site,voc,nox
-        "Hill, north",100,4.0
-        farm,10,2
-        port,1000,6
-        edge,1e4,5
-        high,100,8.5
-        zero,0,4
-
-        """,
-    )
-    expect run_command("estimate c sites.csv") == CommandResult {
-      stdout: """
-        site,voc,nox,estimate,basis,region
-        "Hill, north",100,4.0,40,simulated,settled
-        farm,10,2,25,interpolated,settled
-        port,1000,6,55.5,interpolated,settled
-        edge,1e4,5,56.5,interpolated,settled
-        high,100,8.5,,none,outside
-        zero,0,4,,none,outside
-
-        """,
-    }
-  })
-}
-
-test "estimate works around failures and jobs that are out, and saves nothing" with scenarios {
-  with_machine(() => {
-    write_unfinished_map()
-    before = text_of("c/campaign.json")
-    input = "nox,voc\n1,1\n3,1\n4,1\n4,2\n5,1\n6,2\n5,4\n5,5\n6,6\n8,5\n8,7\n4,7\n"
-    expect run_command("estimate c -", input) == CommandResult {
-      stdout: """
-        nox,voc,estimate,basis,region
-        1,1,15,interpolated,settled
-        3,1,25,interpolated,settled
-        4,1,31,interpolated,awaiting
-        4,2,32,simulated,awaiting
-        5,1,40,interpolated,awaiting
-        6,2,50,interpolated,awaiting
-        5,4,38,interpolated,awaiting
-        5,5,,none,crossing
-        6,6,,none,crossing
-        8,5,70,interpolated,crossing
-        8,7,,none,crossing
-        4,7,30,interpolated,crossing
-
-        """,
-    }
-
-    expect text_of("c/campaign.json") == before and read_file("c/.lock") is none
-  })
-}
-
-test "estimate reads three axes, and warns as status does" with scenarios {
-  with_machine(() => {
-    write_solid_map()
-    write_file(
-      "q.csv",
-      "kelvin,nox,voc\r\n280,1,0\r\n300,3.16227766017,40\r\n\r\n290,1.77827941004,20\r\n"
-        + "315,10,50\r\n279,1,0",
-    )
-    outcome = run_command("estimate c q.csv")
-    expect outcome.stdout == """
-      kelvin,nox,voc,estimate,basis,region
-      280,1,0,28,simulated,awaiting
-      300,3.16227766017,40,28,simulated,awaiting
-      290,1.77827941004,20,24,interpolated,awaiting
-      315,10,50,36.75,interpolated,awaiting
-      279,1,0,,none,outside
-
-      """
-    expect outcome.exit_code == 1 and outcome.stderr.contains("can't use")
-    expect outcome.stderr == run_command("status c").stderr
-  })
-}
-
-test "a result is written in full, and an interpolated number with 12 digits" with scenarios {
-  with_machine(() => {
-    start_campaign()
-    answer_first_batch(List.filled(9, "41.123456789012345\n"))
-    expect run_command("next c").exit_code == 0
-    expect run_command("estimate c -", "nox,voc\n10,40\n10,41\n").stdout.lines()[1..] == [
-      "10,40,{rows_of("c/runs.csv")[4][4]},simulated,settled",
-      "10,41,41.123456789,interpolated,settled",
-    ]
-  })
-}
-
-test "bad input stops estimate before it prints anything" with scenarios {
-  with_machine(() => {
-    write_settled_map()
-    expect run_command("estimate c -", "nox,voc\n2,10\n3,NaN\n")
-      == refusal("standard input: line 3: voc isn't a finite number")
-    expect run_command("estimate c q.csv") == refusal(`"q.csv": no such file or folder`)
-    write_file("q.csv", "nox,voc\n2,10,3\n")
-    expect run_command("estimate c q.csv")
-      == refusal(`"q.csv": line 2 doesn't have as many cells as the header`)
-  })
-}
-
-test "estimate names an axis that its input lacks" with scenarios {
-  with_machine(() => {
-    write_solid_map()
-    expect run_command("estimate c -", "nox,voc\n2,10\n")
-      == refusal("standard input: the header doesn't name the axis kelvin")
-  })
-}
-
-test "crossings lists a level, and needs one if there's no threshold" with scenarios {
-  with_machine(() => {
-    write_settled_map()
-    expect run_command("crossings c --level 40") == CommandResult {
-      stdout: """
-        nox,voc,along,from,to,region
-        4,100,nox,0,4,settled
-        1.81818181818,10000,nox,0,4,settled
-        6,1,nox,4,8,settled
-        4,100,voc,1,100,settled
-
-        """,
-    }
-
-    expect run_command("crossings c --level -5")
-      == CommandResult { stdout: "nox,voc,along,from,to,region\n" }
-    expect run_command("crossings c")
-      == refusal("the campaign has no threshold, so give a level with --level")
-    refused = run_command("crossings c --level {each("nan", "inf", "high")}")
-    expect refused.exit_code == 2 and refused.stdout == "" and refused.stderr.contains("--level")
-  })
-}
-
-test "crossings lists the threshold while jobs are out, unless it's given a level" with scenarios {
-  with_machine(() => {
-    write_unfinished_map()
-    expect run_command("crossings c") == CommandResult {
-      stdout: """
-        nox,voc,along,from,to,region
-        6,0,nox,4,8,awaiting
-        5.89473684211,2,nox,4,8,awaiting
-        5.25,8,nox,4,6,crossing
-        6.33333333333,4,nox,6,8,awaiting
-
-        """,
-    }
-
-    expect run_command("crossings c --level 15").stdout.lines()[1..]
-      == ["1,0,nox,0,2,settled", "1,4,nox,0,2,settled", "1,8,nox,0,2,settled"]
-  })
-}
-
-test "a crossing that's printed on a border has the border's status" with scenarios {
-  with_machine(() => {
-    write_unfinished_map()
-    expect run_command("crossings c --level 29.9999999").stdout.lines()[1]
-      == "3.99999998,0,nox,2,4,settled"
-    expect run_command("crossings c --level 29.9999999999999").stdout.lines()[1]
-      == "4,0,nox,2,4,awaiting"
-  })
-}
-
 test "estimate and crossings read a restored campaign as status does" with scenarios {
   (command, first_row) = each(
     ("estimate c -", "3.16227766017,0,2,simulated,awaiting"),
@@ -1245,200 +987,14 @@ test "whatever fails, the jobs that are taken back have their regions" with scen
   })
 }
 
-// One region, 8 steps wide, whose jobs are all out. The jobs at `retried` are out a second time.
-fn write_awaited_map(axis_count: Int = 2, retried: [Point] = []) {
-  axes: List<Text> = ["nox=0:8", "voc=1:10000:log", "kelvin=280:320"]
-  campaign = one_region(axes[..axis_count], tolerance: 100.0)
-  coarse = coarse_batch(campaign, point => if retried.has(point) { :lost } else { :waiting })
-  write_record(campaign, [coarse, retried.map(point => (point, Outcome.waiting))])
-}
-
-test "--nearest fills nothing until a simulation has finished" with scenarios {
-  with_machine(() => {
-    write_awaited_map()
-    expect run_command("estimate c - --nearest", "nox,voc\n4,100\n1,5\n9,100\n") == CommandResult {
-      stdout: """
-        nox,voc,estimate,basis,region
-        4,100,,none,awaiting
-        1,5,,none,awaiting
-        9,100,,none,outside
-
-        """,
-    }
-  })
-}
-
-test "--nearest fills the empty rows inside the ranges, and changes no other" with scenarios {
-  with_machine(() => {
-    write_awaited_map()
-    write_file("c/results/0001-e0363d.txt", "10\n")
-    write_file("c/results/0004-46b723.txt", "20\n")
-    write_file("c/results/0003-9eebff.txt", "30.123456789012344\n")
-    write_file("c/results/0009-c8c2bc.txt", "90\n")
-    write_file("c/results/0008-1954bc.txt", "lost\n")
-    input = "nox,voc\n0,1\n1,1\n1,5\n1,500\n8,1\n8,100\n7.5,3000\n8.5,10000\n4,0\n"
-    expect run_command("estimate c - --nearest", input) == CommandResult {
-      stdout: """
-        nox,voc,estimate,basis,region
-        0,1,10,simulated,awaiting
-        1,1,12.5,interpolated,awaiting
-        1,5,10,nearest,awaiting
-        1,500,30.123456789012344,nearest,awaiting
-        8,1,20,nearest,awaiting
-        8,100,90,nearest,awaiting
-        7.5,3000,90,nearest,awaiting
-        8.5,10000,,none,outside
-        4,0,,none,outside
-
-        """,
-    }
-
-    expect run_command("estimate c -", input) == CommandResult {
-      stdout: """
-        nox,voc,estimate,basis,region
-        0,1,10,simulated,awaiting
-        1,1,12.5,interpolated,awaiting
-        1,5,,none,awaiting
-        1,500,,none,awaiting
-        8,1,,none,awaiting
-        8,100,,none,awaiting
-        7.5,3000,,none,awaiting
-        8.5,10000,,none,outside
-        4,0,,none,outside
-
-        """,
-    }
-  })
-}
-
-test "--nearest fills the hole around a failed point, but not the point itself" with scenarios {
-  with_machine(() => {
-    write_awaited_map()
-    write_file("c/results/0001-e0363d.txt", "10\n")
-    write_file("c/results/0002-4175b3.txt", "15\n")
-    write_file("c/results/0003-9eebff.txt", "30.123456789012344\n")
-    write_file("c/results/0004-46b723.txt", "20\n")
-    write_file("c/results/0005-51d4c1.txt", "failed: the solver diverged\n")
-    write_file("c/results/0006-568070.txt", "60\n")
-    write_file("c/results/0007-5881c9.txt", "-0.5\n")
-    write_file("c/results/0008-1954bc.txt", "70\n")
-    write_file("c/results/0009-c8c2bc.txt", "90\n")
-    input = "nox,voc\n3,100\n4.5,100\n4,200\n7,2\n2,10\n6,10\n6,1000\n2,1\n"
-    expect run_command("estimate c - --nearest", input) == CommandResult {
-      stdout: """
-        nox,voc,estimate,basis,region
-        3,100,15,nearest,failed
-        4.5,100,70,nearest,failed
-        4,200,60,nearest,failed
-        7,2,-0.5,nearest,failed
-        2,10,10,nearest,failed
-        6,10,20,nearest,failed
-        6,1000,60,nearest,failed
-        2,1,15,interpolated,failed
-
-        """,
-    }
-
-    at_failure = "nox,voc\n4,100\n4.000000000001,100\n4.00000000001,100\n"
-    expect run_command("estimate --nearest c -", at_failure).stdout.lines()[1..] == [
-      "4,100,,none,failed",
-      "4.000000000001,100,,none,failed",
-      "4.00000000001,100,70,nearest,failed",
-    ]
-  })
-}
-
-test "--nearest uses a late result until its retry's arrives, and warns as usual" with scenarios {
-  with_machine(() => {
-    write_awaited_map(retried: [[4, 4, 0]])
-    write_file("c/results/0001-e0363d.txt", "10\n")
-    write_file("c/results/0005-51d4c1.txt", "40\n")
-    expect run_command("estimate c - --nearest", "nox,voc\n5,200\n1,2\n4,100\n") == CommandResult {
-      stdout: """
-        nox,voc,estimate,basis,region
-        5,200,40,nearest,awaiting
-        1,2,10,nearest,awaiting
-        4,100,40,simulated,awaiting
-
-        """,
-    }
-
-    write_file("c/results/0010-51d4c1.txt", "44\n")
-    write_file("c/results/0009-c8c2bc.txt", "90")
-    input = "nox,voc\n5,200\n7.5,9000\n"
-    outcome = run_command("estimate c - --nearest", input)
-    expect outcome.stdout.lines()[1..]
-      == ["5,200,44,nearest,awaiting", "7.5,9000,44,nearest,awaiting"]
-    expect outcome.exit_code == 1 and outcome.stderr.contains("newline")
-    expect outcome.stderr == run_command("estimate c -", input).stderr
-  })
-}
-
-test "--nearest measures along three axes" with scenarios {
-  with_machine(() => {
-    write_awaited_map(axis_count: 3)
-    write_file("c/results/0001-b243b4.txt", "10\n")
-    write_file("c/results/0003-d1d6a8.txt", "12\n")
-    write_file("c/results/0014-73109b.txt", "50\n")
-    write_file("c/results/0019-0cc2d7.txt", "30\n")
-    input =
-      "nox,voc,kelvin\n0,1,300\n0,1,301\n4,100,281\n" + "4,1,280\n5,1,295\n8,10000,320\n4,100,321\n"
-    expect run_command("estimate c - --nearest", input) == CommandResult {
-      stdout: """
-        nox,voc,kelvin,estimate,basis,region
-        0,1,300,11,interpolated,awaiting
-        0,1,301,11.05,interpolated,awaiting
-        4,100,281,50,nearest,awaiting
-        4,1,280,20,interpolated,awaiting
-        5,1,295,50,nearest,awaiting
-        8,10000,320,50,nearest,awaiting
-        4,100,321,,none,outside
-
-        """,
-    }
-  })
-}
-
 // One region, from 0 to 8 along x and y, with a tolerance of 3.
-fn square(options: Str) -> Setup {
+pub fn square(options: Str) -> Setup {
   Setup {
     axes: "--axis x=0:8 --axis y=0:8",
     budget: 100,
     tolerance: 3,
     options: "--grid 3 {options}",
   }
-}
-
-test "a failed point stays empty while its retry is out, and once that's lost" with scenarios {
-  answers: List<Text> = ["0", "4", "8", "40", "failed: stiff", "48", "80", "84", "88"]
-  with_machine(() => {
-    start_campaign(square("--threshold 30 --attempts 2"))
-    answer_first_batch(answers.map(answer => "{answer}\n"))
-    expect run_command("set c --batch 1").exit_code == 0
-    expect run_command("next c --retry-failed").stdout.starts_with("Updated 9 jobs, and issued 1.")
-    expect run_command("estimate c -", "x,y\n4,4\n").stdout.lines()[1] == "4,4,,none,awaiting"
-    expect run_command("crossings c") == CommandResult {
-      stdout: "x,y,along,from,to,region\n3,0,x,0,4,awaiting\n2.2,8,x,0,4,awaiting\n",
-    }
-
-    expect text_of("c/map.svg").count("width='400' height='2' fill='#e4e4e4'") == 200
-
-    write_file("c/results/0010-36291f.txt", "lost\n")
-    expect run_command("estimate c - --nearest", "x,y\n4,4\n3,3\n7,4\n2,0\n") == CommandResult {
-      stdout: """
-        x,y,estimate,basis,region
-        4,4,,none,crossing
-        3,3,4,nearest,crossing
-        7,4,84,nearest,crossing
-        2,0,20,interpolated,crossing
-
-        """,
-    }
-
-    write_file("c/results/0010-36291f.txt", "44\n")
-    expect run_command("estimate c -", "x,y\n4,4\n3,3\n").stdout.lines()[1..]
-      == ["4,4,44,simulated,crossing", "3,3,33,interpolated,crossing"]
-  })
 }
 
 test "33.2 between two results of 30.2 is within a tolerance of 3" with scenarios {
@@ -1462,12 +1018,5 @@ test "33.2 between two results of 30.2 is within a tolerance of 3" with scenario
     write_file(result_path(4), "33.2000001\n")
     expect run_command("estimate c -", "x,y\n4,4\n").stdout.lines()[1]
       == "4,4,33.2000001,simulated,{over}"
-  })
-}
-
-test "the help describes --nearest" with scenarios {
-  with_machine(() => {
-    help = run_command("estimate --help").stdout
-    expect help.lines().any(line => line.contains("--nearest") and line.contains("empty estimates"))
   })
 }
