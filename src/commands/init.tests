@@ -4,6 +4,14 @@ import /src/main {
   Setup, answer_first_batch, refusal, rows_of, small, start_campaign, text_of, with_machine,
 }
 
+test "the budget has to cover a coarse grid with three axes" with scenarios {
+  axes = "--axis x=0:8 --axis y=0:8 --axis z=0:8"
+  with_machine(() => {
+    expect run_command(Setup { axes, budget: 124, tolerance: 3, options: "" }.command())
+      == refusal("a budget of 124 can't cover the coarse grid of 5x5x5 points")
+  })
+}
+
 test "a campaign is never started over" with scenarios {
   with_machine(() => {
     start_campaign()

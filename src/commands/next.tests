@@ -3,8 +3,10 @@ import server/scenarios {
   CommandResult, move_clock, read_file, remove_file, run_command, write_file,
 }
 import /src/main {
-  answer_first_batch, curved, result_path, rows_of, square, start_campaign, text_of, with_machine,
+  Setup, answer_first_batch, curved, refusal, result_path, rows_of, square, start_campaign, text_of,
+  waiting_advice, with_machine,
 }
+import ./records { one_region, write_record }
 
 test "the first job list is the coarse grid" with scenarios {
   with_machine(() => {
@@ -156,5 +158,88 @@ test "a file that no job list names is reported and ignored" with scenarios {
     expect outcome.stdout.starts_with("Updated 0 jobs")
     expect outcome.stderr
       == "nextruns: ignored 1 file in results/ that no job list names, such as 0001.txt\n"
+  })
+}
+
+test "a campaign goes through a loss, a failure, their retries and corrections" with scenarios {
+  with_machine(() => {
+    start_campaign(Setup { ..square("--depth 1 --attempts 2"), budget: 30 })
+    (ten, forty) = ("0.1D+02\n", "4.0E+01\r\n")
+    answer_first_batch(["", ten, ten, forty, forty, forty, "10\n", "10\n", "NaN\n"])
+    write_file("c/results/notes.txt", "40\n")
+    move_clock(49h)
+    stderr = "nextruns: ignored 1 file in results/ that no job list names, such as notes.txt\n"
+    expect run_command("next c") == CommandResult {
+      stdout: """
+        Updated 9 jobs, and issued 7.
+        New job list: c/jobs/batch-0002.csv
+        Map: c/map.svg
+        Jobs: 16 issued of a budget of 30 (7 finished, 7 waiting, 1 failed, 1 lost)
+        Regions:
+              2  awaiting results, 100% of the map
+        {waiting_advice}
+
+        """,
+      stderr,
+    }
+
+    write_file("c/results/0010-a66d8f.txt", "lost\n")
+    left: List<Text> = ["0011-664e6d", "0012-d8d2ca", "0013-780224"]
+    right: List<Text> = ["0014-4faeac", "0015-f57599", "0016-ae04d8"]
+    for job in left + right { write_file("c/results/{job}.txt", "25\n") }
+    expect run_command("next c") == CommandResult {
+      stdout: """
+        Updated 7 jobs, and issued 0.
+        Map: c/map.svg
+        Jobs: 16 issued of a budget of 30 (13 finished, 0 waiting, 1 failed, 2 lost)
+        Regions:
+              1  blocked by a failed run, 50.0% of the map
+              1  blocked by a lost job, 50.0% of the map
+        `nextruns next --retry-failed` retries the blocking points.
+
+        """,
+      stderr,
+    }
+
+    expect run_command("next c --retry-failed") == CommandResult {
+      stdout: """
+        Updated 0 jobs, and issued 2.
+        New job list: c/jobs/batch-0003.csv
+        Map: c/map.svg
+        Jobs: 18 issued of a budget of 30 (13 finished, 2 waiting, 1 failed, 2 lost)
+        Regions:
+              2  awaiting results, 100% of the map
+        {waiting_advice}
+
+        """,
+      stderr,
+    }
+
+    expect run_command("set c --budget 17")
+      == refusal("a budget of 17 is less than the 18 jobs already issued")
+
+    for job in ["0017-dee787", "0018-a66d8f"] { write_file("c/results/{job}.txt", "10\n") }
+    for job in left { write_file("c/results/{job}.txt", "31\n") }
+    expect run_command("status c") == CommandResult {
+      stdout: """
+        Settings: budget 30, tolerance 3, no threshold, batch 25, lost after 48h, attempts 2
+        Jobs: 18 issued of a budget of 30 (15 finished, 0 waiting, 1 failed, 2 lost)
+        Regions:
+              1  too sharp for the finest step, 50.0% of the map
+              1  settled, 50.0% of the map
+        More runs wouldn't settle what's too sharp.
+
+        """,
+      stderr,
+    }
+  })
+}
+
+test "a record with a repeat that isn't a retry is damaged" with scenarios {
+  with_machine(() => {
+    write_record(one_region(["x=0:8", "y=0:8"]), [[([0, 0, 0], :lost)], [([0, 0, 0], :waiting)]])
+    write_file("c/campaign.json", text_of("c/campaign.json").replace(`"retry_of":0,`, ""))
+    expect run_command("next c")
+      == refusal(`"c/campaign.json" is damaged: job 2 couldn't have been issued`)
   })
 }

@@ -227,6 +227,25 @@ test "a restore with only part of the map warns, and goes on with the backup's" 
   })
 }
 
+test "without regions.csv, status says that next can make the splits again" with scenarios {
+  with_machine(() => {
+    restore_before_split()
+    write_file("c/runs.csv", fifteen_runs.replace(",finished,70,", ",finished,40,"))
+    remove_file("c/regions.csv")
+    expect run_command("status c") == CommandResult {
+      stdout: """
+        Settings: budget 15, tolerance 3, threshold 15, batch 25, lost after 48h, attempts 3
+        Jobs: 15 issued of a budget of 15 (15 finished, 0 waiting, 0 failed, 0 lost)
+        Regions:
+              1  threshold not yet located, 100% of the map
+        `nextruns next` would split regions whose results are already in.
+
+        """,
+      stderr: took_back_15 + regions_warning,
+    }
+  })
+}
+
 test "each command warns of a regions.csv that it needs and can't read" with scenarios {
   command = each("next c", "status c", "set c --batch 2", "estimate c -", "crossings c")
   with_machine(() => {
