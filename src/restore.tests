@@ -103,6 +103,18 @@ test "a job that couldn't have followed from the record is refused" {
     == BadLine { line: bad_line, flaw: :impossible }
 }
 
+test "runs.csv is refused for three oddities that the record may have" {
+  (batch, retry_batch, outcome, line) =
+    each((0, 1, Outcome.lost, 2), (1, 1, Outcome.lost, 3), (1, 2, Outcome.waiting, 3))
+  var odd = small_campaign()
+  odd.ledger.issue([0, 0, 0], batch, Moment.epoch())
+  odd.ledger.record(0, :lost)
+  odd.ledger.issue([0, 0, 0], retry_batch, Moment.epoch())
+  odd.ledger.record(0, outcome)
+  expect saved.decode(saved.encode(odd)) == odd
+  expect refusal(parse(tables.runs(odd)), small_campaign()) == BadLine { line, flaw: :impossible }
+}
+
 // Puts the byte in place of one in runs.csv.
 fn expect_refused_or_read(position: Int, byte: u8) {
   var campaign = backup(), contents = tables.runs(latest()).into_bytes()
