@@ -110,20 +110,15 @@ pub fn Ledger.issue(edit self, point: Point, batch: Size, now: Moment) {
   @jobs.push(Job { point, batch, issued_at: now, retry_of, outcome: :waiting })
 }
 
-// Adds a job that was issued before, as it now stands. Returns false, and changes nothing, if it
-// couldn't have come next.
-pub fn Ledger.take_back(edit self, take job: Job) -> Bool {
+// Adds a job that was issued before, as it now stands. Both campaign.json and runs.csv are read
+// through this. Returns false, and changes nothing, if the job couldn't have come next. Unlike
+// `issue`, it doesn't ask that a retried job be lost or failed, as its result may have come late.
+pub fn Ledger.add_past_job(edit self, take job: Job) -> Bool {
   claim @budget == old @budget
   claim if result { identical(@jobs, old @jobs + [old job]) } else { identical(self, old self) }
 
   if @jobs.size >= @budget or job.retry_of != @latest.get(job.point) { return false }
-  if job.batch == 0 or not (0 <= job.batch - @batch_count() <= 1) { return false }
-
-  // A job that was retried may have finished since, but can't have gone back to waiting.
-  if job.retry_of is some(original)
-      and (@jobs[original].outcome is :waiting or @jobs[original].batch == job.batch) {
-    return false
-  }
+  if not (0 <= job.batch - @batch_count() <= 1) { return false }
 
   @latest[job.point] = @jobs.size
   @jobs.push(job)

@@ -100,9 +100,11 @@ pub fn take_back(edit campaign: Campaign, runs: Runs) -> Int {
   for position, row in runs.rows {
     line = row.line
     job = read_job(restored, row.cells) else fail BadLine { line, flaw: :unreadable }
-    if not agrees_with(campaign.ledger, position, job) or not restored.ledger.take_back(job) {
+    if not agrees_with(campaign.ledger, position, job) or not is_in_turn(restored.ledger, job) {
       fail BadLine { line, flaw: :impossible }
     }
+
+    if not restored.ledger.add_past_job(job) { fail BadLine { line, flaw: :impossible } }
 
     // This checks the names, and that reading rounded nothing and left nothing out.
     if tables.runs_row(restored, position) != row.cells { fail BadLine { line, flaw: :unreadable } }
@@ -117,6 +119,15 @@ pub fn take_back(edit campaign: Campaign, runs: Runs) -> Int {
 fn agrees_with(record: Ledger, position: Size, job: Job) -> Bool {
   known = record.jobs.get(position) else return job.batch > record.batch_count()
   job.point == known.point and job.batch == known.batch and job.retry_of == known.retry_of
+}
+
+// Batches count from 1, and a retry is in a later one than its original, which can't have gone back
+// to waiting. The ledger's rules don't rest on this, so the record isn't held to it. runs.csv is,
+// since people open it and may mend it by hand, and its rows are about to replace the record's.
+fn is_in_turn(earlier: Ledger, job: Job) -> Bool {
+  if job.batch == 0 { return false }
+  original = earlier.jobs[job.retry_of else return true]
+  original.batch != job.batch and original.outcome is not :waiting
 }
 
 // The campaign has the jobs of the rows above this one.

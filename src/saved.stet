@@ -45,21 +45,13 @@ pub fn decode(contents: [u8]) -> Campaign {
   }
 
   for position, job in saved.jobs {
-    if not replay(edit campaign, job) {
-      fail error.other("job {position + 1} couldn't have been issued")
-    }
+    if not campaign.space.bounds().contains(job.point) { fail impossible_job(position) }
+    if not campaign.ledger.add_past_job(job) { fail impossible_job(position) }
   }
 
-  for position, job in saved.jobs { campaign.ledger.record(position, job.outcome) }
   campaign
 }
 
-// Issues the job again, and marks it lost for now, as it may have been when a later one retried it.
-fn replay(edit campaign: Campaign, job: Job) -> Bool {
-  position = campaign.ledger.jobs.size
-  if not campaign.space.bounds().contains(job.point) { return false }
-  if not (0 <= job.batch - campaign.ledger.batch_count() <= 1) { return false }
-  campaign.ledger.issue(job.point, job.batch, job.issued_at) catch _ { return false }
-  campaign.ledger.record(position, :lost)
-  campaign.ledger.jobs[position].retry_of == job.retry_of
+fn impossible_job(position: Size) -> error.Error {
+  error.other("job {position + 1} couldn't have been issued")
 }
