@@ -94,9 +94,11 @@ pub fn load(dir: Path) -> Loaded {
     fail error.other("{runs_path(dir)} lists more jobs than the record, but {bad}; {way_out}")
   }
 
-  lacks_regions = taken_back > 0
-    and not (regions is some(contents) and restore.take_back_regions(edit campaign, contents))
-  Loaded { campaign, taken_back, lacks_regions }
+  // Regions are only taken back along with jobs.
+  if taken_back == 0 { return Loaded { campaign, taken_back, lacks_regions: false } }
+  contents = regions else return Loaded { campaign, taken_back, lacks_regions: true }
+  has_regions = restore.take_back_regions(edit campaign, contents)
+  Loaded { campaign, taken_back, lacks_regions: not has_regions }
 }
 
 const way_out: LogLine = "moving the file away lets the campaign go on without those jobs"
@@ -129,7 +131,7 @@ pub data Arrivals { readings: Map<Size, Reading>, strays: List<Text> }
 pub fn read_arrivals(dir: Path, campaign: Campaign) -> Arrivals {
   var arrivals = Arrivals { readings: Map(), strays: [] }
   for name in io.list_names("{dir}/results") {
-    if results.find_job(campaign, name) is some(position) {
+    if results.find_job_of_file(campaign, name) is some(position) {
       arrivals.readings[position] = read_result("{dir}/results/{name}")
     } else if not is_hidden(name) {
       arrivals.strays.push(name)

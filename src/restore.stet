@@ -134,13 +134,13 @@ fn is_in_turn(earlier: Ledger, job: Job) -> Bool {
 fn read_job(campaign: Campaign, cells: [Text]) -> Job? {
   claim if result is some(job) { is_listed_as(job, campaign.space, cells) }
 
-  [_, .., status, ozone, batch, issued_at, retry_of, note] = cells else return none
+  run = try tables.split_runs_row(cells, campaign.space.axes.size)
   Job {
-    point: try campaign.space.find_point(cells[1..cells.size - 6]),
-    batch: try Size.of(try batch.to_int()),
-    issued_at: try time.parse(issued_at),
-    retry_of: results.find_job(campaign, "{retry_of}.txt"),
-    outcome: try read_outcome(status, ozone, note),
+    point: try campaign.space.find_point(run.conditions),
+    batch: try Size.of(try run.batch.to_int()),
+    issued_at: try time.parse(run.issued_at),
+    retry_of: results.find_job_named(campaign, run.retry_of),
+    outcome: try read_outcome(run.status, run.ozone, run.note),
   }
 }
 

@@ -15,19 +15,30 @@ pub fn job_name(campaign: Campaign, position: Size) -> Text {
   "{(position + 1).zero_pad(4)}-{codec.hex(sha256.sha256(described)[..3])}"
 }
 
+const file_extension = ".txt"
+
 pub fn file_name(campaign: Campaign, position: Size) -> Text {
-  "{job_name(campaign, position)}.txt"
+  "{job_name(campaign, position)}{file_extension}"
 }
 
-// The position of the job whose result belongs in a file of this name.
-pub fn find_job(campaign: Campaign, name: Str) -> Size? {
+// The position of the job that has this name.
+pub fn find_job_named(campaign: Campaign, name: Str) -> Size? {
   claim if result is some(position) {
-    position < campaign.ledger.jobs.size and name == file_name(campaign, position)
+    position < campaign.ledger.jobs.size and name == job_name(campaign, position)
   }
 
   number = try name.cut('-').0.to_int()
   if not (1 <= number <= campaign.ledger.jobs.size) { return none }
-  if file_name(campaign, number - 1) == name { number - 1 } else { none }
+  if job_name(campaign, number - 1) == name { number - 1 } else { none }
+}
+
+// The position of the job whose result belongs in a file of this name.
+pub fn find_job_of_file(campaign: Campaign, name: Str) -> Size? {
+  claim if result is some(position) {
+    position < campaign.ledger.jobs.size and name == file_name(campaign, position)
+  }
+
+  find_job_named(campaign, try name.strip_suffix(file_extension))
 }
 
 // `nothing` is for a file that's missing or empty, as a shell leaves it while the job runs.

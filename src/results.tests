@@ -39,10 +39,11 @@ test "a file belongs to a job only if its number and conditions match" {
   _ = next_points(edit campaign)
   _ = next_points(edit other)
   expect file_name(campaign, 1).starts_with("0002-")
-  expect find_job(campaign, file_name(campaign, 1)) == 1
-  expect find_job(campaign, file_name(other, 1)) is none
-  expect find_job(other, file_name(campaign, 20)) is none
-  expect find_job(campaign, each("", "0000-", "-1", "0002.txt", job_name(campaign, 1))) is none
+  expect find_job_of_file(campaign, file_name(campaign, 1)) == 1
+  expect find_job_of_file(campaign, file_name(other, 1)) is none
+  expect find_job_of_file(other, file_name(campaign, 20)) is none
+  expect find_job_of_file(campaign, each("", "0000-", "-1", "0002.txt", job_name(campaign, 1)))
+    is none
 }
 
 fn outcomes(campaign: Campaign) -> List<Outcome> { campaign.ledger.jobs.map(job => job.outcome) }

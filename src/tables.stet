@@ -52,6 +52,26 @@ pub fn runs_row(campaign: Campaign, position: Size) -> List<Text> {
   cells
 }
 
+// The cells of a row of runs.csv, by their columns.
+pub data RunCells {
+  conditions: [Text],
+  status: Str,
+  ozone: Str,
+  batch: Str,
+  issued_at: Str,
+  retry_of: Str,
+  note: Str,
+}
+
+// Takes apart what `runs_row` puts together. It's none if the row has too many cells, or too few.
+pub fn split_runs_row(cells: [Text], axis_count: Size) -> RunCells? {
+  after_conditions = 1 + axis_count
+  if cells.size < after_conditions { return none }
+  [status, ozone, batch, issued_at, retry_of, note] = cells[after_conditions..] else return none
+  conditions = cells[1..after_conditions]
+  RunCells { conditions, status, ozone, batch, issued_at, retry_of, note }
+}
+
 pub fn regions_header(campaign: Campaign) -> List<Text> {
   ["status"] + axis_names(campaign).flat_map(name => ["{name}_low", "{name}_high"])
 }
