@@ -1,7 +1,7 @@
 // Reads the map at any conditions: the ozone there, and how far its regions have got.
 import ./campaign { Campaign, Surveyed, has_result }
 import ./grid { Cell, Point, Region, Step }
-import ./ledger { Job, Ozone, Samples }
+import ./ledger { Evidence, Job, Ozone }
 import ./nearest { Finder }
 import ./patch { Patch }
 import ./space { Place }
@@ -10,18 +10,18 @@ import ./verdict { Status }
 // What's worked out once, for any number of lookups.
 pub type Atlas {
   pub readonly survey: List<Surveyed>,
-  pub readonly samples: Samples,
+  pub readonly evidence: Evidence,
   failed_points: List<Point>,
   finder: Finder?,  // the points that have numbers, if empty estimates are to be filled from them
 }
-  claim every point in @failed_points { @samples.get(point) is some(:failed(_)) }
-  claim every point, outcome in @samples {
+  claim every point in @failed_points { @evidence.at(point) is some(:failed(_)) }
+  claim every point, outcome in @evidence.by_point {
     if outcome is :failed(_) { @failed_points.has(point) }
   }
 
   claim if @finder is some(finder) {
     every point: Point {
-      finder.has(point) == (@samples.get(point) is some(:finished(_)))
+      finder.has(point) == (@evidence.at(point) is some(:finished(_)))
     }
   }
 
@@ -32,28 +32,29 @@ spec fn has_failure(jobs: [Job], point: Point) -> Bool {
 pub fn Atlas.new(campaign: Campaign, use_nearest: Bool = false) -> Atlas {
   proved require campaign.is_whole()
 
-  claim result.survey == campaign.survey() and identical(result.samples, campaign.ledger.evidence())
+  claim result.survey == campaign.survey()
+    and identical(result.evidence, campaign.ledger.evidence())
   claim (result.finder is not none) == use_nearest
 
   // A point counts as failed exactly when any of its jobs failed, and none has finished.
   claim every point: Point {
-    (result.samples.get(point) is some(:failed(_)))
+    (result.evidence.at(point) is some(:failed(_)))
       == (has_failure(campaign.ledger.jobs, point) and not has_result(campaign.ledger.jobs, point))
   }
 
-  samples = campaign.ledger.evidence()
-  failed_points = samples.keys().filter(point => samples[point] is :failed(_))
+  evidence = campaign.ledger.evidence()
+  failed_points = evidence.by_point.keys().filter(point => evidence.at(point) is some(:failed(_)))
   finder: Finder? = if use_nearest {
-    Finder(numbered_points(samples), campaign.space.steps)
+    Finder(numbered_points(evidence), campaign.space.steps)
   } else {
     none
   }
 
-  Atlas { survey: campaign.survey(), samples, failed_points, finder }
+  Atlas { survey: campaign.survey(), evidence, failed_points, finder }
 }
 
-fn numbered_points(samples: Samples) -> Set<Point> {
-  Set.of(samples.keys().filter(point => samples[point] is :finished(_)))
+fn numbered_points(evidence: Evidence) -> Set<Point> {
+  Set.of(evidence.by_point.keys().filter(point => evidence.at(point) is some(:finished(_))))
 }
 
 pub type Estimate = simulated(Ozone) | interpolated(Ozone) | nearest(Ozone) | unknown
@@ -61,18 +62,20 @@ pub type Estimate = simulated(Ozone) | interpolated(Ozone) | nearest(Ozone) | un
 pub data Answer { estimate: Estimate, status: Status }
 
 // Each corner has a number, and no point in the box or on its border is failed.
-spec fn is_sound(box: Region, samples: Samples) -> Bool {
-  every corner in box.corners() { samples.get(corner) is some(:finished(_)) }
-    and not any point, outcome in samples { box.contains(point) and outcome is :failed(_) }
+spec fn is_sound(box: Region, evidence: Evidence) -> Bool {
+  every corner in box.corners() { evidence.at(corner) is some(:finished(_)) }
+    and not any point, outcome in evidence.by_point {
+      box.contains(point) and outcome is :failed(_)
+    }
 }
 
 // The number is between the lowest and the highest of the corners' numbers.
-spec fn is_within_range(ozone: F64, box: Region, samples: Samples) -> Bool {
+spec fn is_within_range(ozone: F64, box: Region, evidence: Evidence) -> Bool {
   any corner: Point {
-    box.is_corner(corner) and samples.get(corner) is some(:finished(low)) and low <= ozone
+    box.is_corner(corner) and evidence.at(corner) is some(:finished(low)) and low <= ozone
   }
     and any corner: Point {
-      box.is_corner(corner) and samples.get(corner) is some(:finished(high)) and ozone <= high
+      box.is_corner(corner) and evidence.at(corner) is some(:finished(high)) and ozone <= high
     }
 }
 
@@ -93,7 +96,7 @@ pub fn Atlas.look_up(self, place: Place) -> Answer {
   }
 
   // A point that has a number gets it, and nothing else is called simulated.
-  claim if cell.low == cell.high and @samples.get(cell.low) is some(:finished(ozone)) {
+  claim if cell.low == cell.high and @evidence.at(cell.low) is some(:finished(ozone)) {
     result.estimate == :simulated(ozone)
   } else {
     result.estimate is not :simulated(_)
@@ -102,7 +105,7 @@ pub fn Atlas.look_up(self, place: Place) -> Answer {
   // An interpolated estimate lies among the results at the corners of a box around the conditions.
   claim if result.estimate is :interpolated(ozone) {
     any box: Region {
-      box.holds(cell) and is_sound(box, @samples) and is_within_range(ozone, box, @samples)
+      box.holds(cell) and is_sound(box, @evidence) and is_within_range(ozone, box, @evidence)
     }
   }
 
@@ -110,28 +113,28 @@ pub fn Atlas.look_up(self, place: Place) -> Answer {
   claim if result.estimate is :nearest(ozone) {
     @finder is some(finder) and any point: Point {
       finder.is_nearest(point, place)
-        and @samples.get(point) is some(:finished(its))
+        and @evidence.at(point) is some(:finished(its))
         and identical(its, ozone)
     }
   }
 
   // A failed point never gets one.
-  claim if cell.low == cell.high and @samples.get(cell.low) is some(:failed(_)) {
+  claim if cell.low == cell.high and @evidence.at(cell.low) is some(:failed(_)) {
     result.estimate is :unknown
   }
 
   // With a finder, any other place does, unless no point has a number.
   claim if @finder is not none and result.estimate is :unknown {
-    (cell.low == cell.high and @samples.get(cell.low) is some(:failed(_)))
-      or every point: Point { @samples.get(point) is not some(:finished(_)) }
+    (cell.low == cell.high and @evidence.at(cell.low) is some(:failed(_)))
+      or every point: Point { @evidence.at(point) is not some(:finished(_)) }
   }
 
   // It's empty, or the nearest number, only if no region there, and no quarter, can give one.
   claim if result.estimate is :unknown | :nearest(_) {
     every entry in @survey {
       if entry.region.holds(cell) {
-        not is_sound(entry.region.shrunk_to(cell), @samples)
-          and not is_sound(entry.region.quarter_around(cell).shrunk_to(cell), @samples)
+        not is_sound(entry.region.shrunk_to(cell), @evidence)
+          and not is_sound(entry.region.quarter_around(cell).shrunk_to(cell), @evidence)
       }
     }
   }
@@ -156,12 +159,12 @@ fn first_status(touching: [Surveyed]) -> Status {
 
 fn Atlas.estimate(self, touching: [Surveyed], place: Place) -> Estimate {
   cell = place.cell
-  if cell.low == cell.high and @samples.get(cell.low) is some(:finished(ozone)) {
+  if cell.low == cell.high and @evidence.at(cell.low) is some(:finished(ozone)) {
     return :simulated(ozone)
   }
 
   box = @narrowest_usable(boxes_around(touching, cell)) else return @fall_back(place)
-  patch = Patch.of(box, @samples) else panic("a usable box has a number at each corner")
+  patch = Patch.of(box, @evidence.by_point) else panic("a usable box has a number at each corner")
   :interpolated(patch.ozone_at(place.position))
 }
 
@@ -170,12 +173,12 @@ fn Atlas.fall_back(self, place: Place) -> Estimate {
   finder = @finder else return :unknown
 
   // A failed simulation is never treated as a number, even a neighbor's.
-  if place.cell.low == place.cell.high and @samples.get(place.cell.low) is some(:failed(_)) {
+  if place.cell.low == place.cell.high and @evidence.at(place.cell.low) is some(:failed(_)) {
     return :unknown
   }
 
   point = finder.nearest(place) else return :unknown
-  :finished(ozone) = @samples[point] else panic("the finder's points have numbers")
+  :finished(ozone) = @evidence.by_point[point] else panic("the finder's points have numbers")
   :nearest(ozone)
 }
 
@@ -205,9 +208,9 @@ pub fn Atlas.boxes_across(self, level: Step) -> List<Region> {
 }
 
 fn Atlas.narrowest_usable(self, boxes: [Region]) -> Region? {
-  claim if result is some(chosen) { boxes.has(chosen) and is_sound(chosen, @samples) }
+  claim if result is some(chosen) { boxes.has(chosen) and is_sound(chosen, @evidence) }
   claim every box in boxes {
-    if is_sound(box, @samples) { result is some(chosen) and widths(chosen) <= widths(box) }
+    if is_sound(box, @evidence) { result is some(chosen) and widths(chosen) <= widths(box) }
   }
 
   var narrowest: Region? = none
@@ -223,8 +226,8 @@ fn Atlas.narrowest_usable(self, boxes: [Region]) -> Region? {
 fn widths(box: Region) -> (Int, Int, Int) { (box.width(0), box.width(1), box.width(2)) }
 
 pub fn Atlas.is_usable(self, box: Region) -> Bool {
-  claim result == is_sound(box, @samples)
+  claim result == is_sound(box, @evidence)
 
-  box.corners().all(corner => @samples.get(corner) is some(:finished(_)))
+  box.corners().all(corner => @evidence.at(corner) is some(:finished(_)))
     and not @failed_points.any(point => box.contains(point))
 }

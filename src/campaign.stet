@@ -88,7 +88,7 @@ pub fn Campaign.survey(self) -> List<Surveyed> {
   // A region is settled exactly when its results are in, and they meet the campaign's goal.
   claim every entry in result {
     (entry.status is :settled)
-      == verdict.is_resolved(entry.region, @ledger.progress(), @policy.goal)
+      == verdict.is_resolved(entry.region, @ledger.progress().by_point, @policy.goal)
   }
 
   // A failure or a loss only blocks a region at a point where no job has finished, so a late result
@@ -103,6 +103,6 @@ pub fn Campaign.survey(self) -> List<Surveyed> {
 
   progress = @ledger.progress()
   @mesh.regions.map(region => {
-    Surveyed { region, status: verdict.judge(region, progress, @policy.goal).status }
+    Surveyed { region, status: verdict.status_of(region, progress, @policy.goal) }
   })
 }

@@ -1,15 +1,15 @@
 // Finds where ozone crosses a level, between neighboring results.
 import ./grid { AxisIndex, Point, Region }
-import ./ledger { Ozone, Samples }
+import ./ledger { Evidence, Ozone }
 import ./space { Space }
 
 // Interpolation meets the level `fraction` of the way from the pair's lower point to its higher.
 pub data Crossing { from: Point, to: Point, along: AxisIndex, fraction: F64 }
 
-spec fn Crossing.straddles(self, samples: Samples, level: Ozone) -> Bool {
+spec fn Crossing.straddles(self, evidence: Evidence, level: Ozone) -> Bool {
   every other in 0..3 { other == @along or @from[other] == @to[other] }
-    and samples.get(@from) is some(:finished(first))
-    and samples.get(@to) is some(:finished(second))
+    and evidence.at(@from) is some(:finished(first))
+    and evidence.at(@to) is some(:finished(second))
     and (first < level <= second or second < level <= first)
 }
 
@@ -18,23 +18,24 @@ spec fn Crossing.is_within_one(self, regions: [Region]) -> Bool {
 }
 
 // They're in order of their lower points, and then of their axes.
-pub fn find(regions: [Region], samples: Samples, level: Ozone) -> List<Crossing> {
+pub fn find(regions: [Region], evidence: Evidence, level: Ozone) -> List<Crossing> {
   // Each lies along one axis, between results on opposite sides of the level, at two of one
   // region's own points.
-  claim every crossing in result { crossing.straddles(samples, level) }
+  claim every crossing in result { crossing.straddles(evidence, level) }
   claim every crossing in result { crossing.is_within_one(regions) }
 
   // A pair reaches across a point that's awaited or lost, but not across one of these.
-  known = samples.keys().filter(point => samples[point] is :finished(_) | :failed(_))
+  known =
+    evidence.by_point.keys().filter(point => evidence.at(point) is some(:finished(_) | :failed(_)))
 
   var found = List<Crossing>()
   for along in 0..3 {
-    invariant every crossing in found { crossing.straddles(samples, level) }
+    invariant every crossing in found { crossing.straddles(evidence, level) }
     invariant every crossing in found { crossing.is_within_one(regions) }
 
     lined_up = known.sorted_by(point => (line_through(point, along), point[along]))
     for at in 1..lined_up.size {
-      crossing = between(lined_up[at - 1], lined_up[at], along, samples, level) else continue
+      crossing = between(lined_up[at - 1], lined_up[at], along, evidence, level) else continue
       if regions.any(region => owns_both(region, crossing)) { found.push(crossing) }
     }
   }
@@ -48,12 +49,18 @@ fn line_through(take point: Point, along: AxisIndex) -> Point {
   point
 }
 
-fn between(from: Point, to: Point, along: AxisIndex, samples: Samples, level: Ozone) -> Crossing? {
-  claim if result is some(crossing) { crossing.straddles(samples, level) }
+fn between(
+  from: Point,
+  to: Point,
+  along: AxisIndex,
+  evidence: Evidence,
+  level: Ozone,
+) -> Crossing? {
+  claim if result is some(crossing) { crossing.straddles(evidence, level) }
 
   if line_through(from, along) != line_through(to, along) { return none }
-  some(:finished(first)) = samples.get(from) else return none
-  some(:finished(second)) = samples.get(to) else return none
+  some(:finished(first)) = evidence.at(from) else return none
+  some(:finished(second)) = evidence.at(to) else return none
   if (first >= level) == (second >= level) { return none }
 
   // The difference between two huge results can overflow, but not that between their halves.

@@ -160,8 +160,28 @@ pub fn Ledger.attempts(self, position: Size) -> Int {
   count
 }
 
-// What's known at each point that has been requested.
-pub type Samples = Map<Point, Outcome>
+// One outcome for each point that has been requested. A point's jobs may disagree, so there are
+// three views of it below, each with its own type. They agree on a point's number wherever they
+// give one. Code that would be right for any of them takes the bare outcomes.
+pub type Outcomes = Map<Point, Outcome>
+
+// For choosing jobs. A point has the result of its latest job that finished, or else its latest
+// outcome, which says whether to retry it.
+pub data Samples { by_point: Outcomes }
+
+pub fn Samples.at(self, point: Point) -> read Outcome? { @by_point.get(point) }
+
+// For saying what's resolved. A point is waiting while any of its jobs is, even if it has a number,
+// since that job's result could replace it. Any other point is as in the samples.
+pub data Progress { by_point: Outcomes }
+
+pub fn Progress.at(self, point: Point) -> read Outcome? { @by_point.get(point) }
+
+// For estimates, crossings and the ozone picture. A point with no number is failed if any of its
+// jobs is, so that a retry can't hide the failure. Any other point is as in the samples.
+pub data Evidence { by_point: Outcomes }
+
+pub fn Evidence.at(self, point: Point) -> read Outcome? { @by_point.get(point) }
 
 // This job finished, and no later one for its point did.
 spec fn is_last_result(jobs: [Job], position: Int) -> Bool {
@@ -173,36 +193,33 @@ spec fn is_last_result(jobs: [Job], position: Int) -> Bool {
 }
 
 // The point has this outcome, or else a number where this outcome has none.
-spec fn shows(samples: Samples, point: Point, latest: Outcome) -> Bool {
-  samples.get(point) is some(shown)
+spec fn shows(outcomes: Outcomes, point: Point, latest: Outcome) -> Bool {
+  outcomes.get(point) is some(shown)
     and (identical(shown, latest) or (shown is :finished(_) and latest is not :finished(_)))
 }
 
-// A point has the result of its latest job that finished. If none has, it has its latest outcome.
-// These are the numbers to work with. A job may still be out at a point that has one, so whatever
-// says what's resolved needs `progress`. A retry may hide a failure, so estimates need `evidence`.
 pub fn Ledger.samples(self) -> Samples {
-  claim every job in @jobs { result.has(job.point) }
+  claim every job in @jobs { result.by_point.has(job.point) }
 
   // A point only has a number that one of its own jobs finished with.
-  claim every point, outcome in result {
+  claim every point, outcome in result.by_point {
     @jobs.any(job => job.point == point and identical(job.outcome, outcome))
   }
 
   // No result is hidden by another job for the same point.
   claim every job in @jobs {
-    if job.outcome is :finished(_) { result.get(job.point) is some(:finished(_)) }
+    if job.outcome is :finished(_) { result.at(job.point) is some(:finished(_)) }
   }
 
   // A retry's number replaces a late one, however many jobs the point has had.
   claim every position, job in @jobs {
-    if is_last_result(@jobs, position) { shows(result, job.point, job.outcome) }
+    if is_last_result(@jobs, position) { shows(result.by_point, job.point, job.outcome) }
   }
 
   // A point has its latest job's outcome, unless that would hide a number.
-  claim every point, position in @latest { shows(result, point, @jobs[position].outcome) }
+  claim every point, position in @latest { shows(result.by_point, point, @jobs[position].outcome) }
 
-  var samples = Map<Point, Outcome>()
+  var samples = Outcomes()
   for done, job in @jobs {
     invariant every position in 0..done {
       if is_last_result(@jobs, position) {
@@ -219,69 +236,66 @@ pub fn Ledger.samples(self) -> Samples {
     }
   }
 
-  samples
+  Samples { by_point: samples }
 }
 
-// The samples, except that a point is waiting while any of its jobs is, even if it has a number.
-pub fn Ledger.progress(self) -> Samples {
-  claim every job in @jobs { result.has(job.point) }
+pub fn Ledger.progress(self) -> Progress {
+  claim every job in @jobs { result.by_point.has(job.point) }
   claim every job in @jobs {
-    if job.outcome is :waiting { result.get(job.point) is some(:waiting) }
+    if job.outcome is :waiting { result.at(job.point) is some(:waiting) }
   }
 
-  claim every point, outcome in result {
+  claim every point, outcome in result.by_point {
     @jobs.any(job => job.point == point and identical(job.outcome, outcome))
   }
 
   // A retry that failed or was lost never hides a result.
   claim every job in @jobs {
-    if job.outcome is :finished(_) { result.get(job.point) is some(:finished(_) | :waiting) }
+    if job.outcome is :finished(_) { result.at(job.point) is some(:finished(_) | :waiting) }
   }
 
   // Every other point is as it is in the samples.
-  claim every point, outcome in result {
-    outcome is :waiting or (@samples().get(point) is some(sample) and identical(outcome, sample))
+  claim every point, outcome in result.by_point {
+    outcome is :waiting or (@samples().at(point) is some(sample) and identical(outcome, sample))
   }
 
   claim every point, position in @latest {
-    result.get(point) is some(:waiting) or shows(result, point, @jobs[position].outcome)
+    result.at(point) is some(:waiting) or shows(result.by_point, point, @jobs[position].outcome)
   }
 
-  var progress = @samples()
+  var progress = @samples().by_point
   for job in @jobs {
     if job.outcome is :waiting { progress[job.point] = :waiting }
   }
 
-  progress
+  Progress { by_point: progress }
 }
 
-// The samples, except that a point with no number is failed if any of its jobs is, whatever has
-// become of its retries. Estimates, crossings and the ozone picture go by this.
-pub fn Ledger.evidence(self) -> Samples {
+pub fn Ledger.evidence(self) -> Evidence {
   claim every job in @jobs {
-    if job.outcome is :failed(_) { result.get(job.point) is some(:failed(_) | :finished(_)) }
+    if job.outcome is :failed(_) { result.at(job.point) is some(:failed(_) | :finished(_)) }
   }
 
-  claim every point, outcome in result {
+  claim every point, outcome in result.by_point {
     @jobs.any(job => job.point == point and identical(job.outcome, outcome))
   }
 
   // A failure never hides a result.
   claim every job in @jobs {
-    if job.outcome is :finished(_) { result.get(job.point) is some(:finished(_)) }
+    if job.outcome is :finished(_) { result.at(job.point) is some(:finished(_)) }
   }
 
   // Every other point is as it is in the samples.
-  claim every point, outcome in result {
-    outcome is :failed(_) or (@samples().get(point) is some(sample) and identical(outcome, sample))
+  claim every point, outcome in result.by_point {
+    outcome is :failed(_) or (@samples().at(point) is some(sample) and identical(outcome, sample))
   }
 
-  var evidence = @samples()
+  var evidence = @samples().by_point
   for job in @jobs {
     if job.outcome is :failed(_) and evidence.get(job.point) is not some(:finished(_)) {
       evidence[job.point] = job.outcome
     }
   }
 
-  evidence
+  Evidence { by_point: evidence }
 }

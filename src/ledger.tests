@@ -32,12 +32,12 @@ test "a late result counts, unless the retry finishes too" {
   ledger.request(here)
   ledger.record(0, :lost)
   ledger.request(here)
-  expect ledger.samples().get(here) == some(:waiting)
+  expect ledger.samples().at(here) == some(:waiting)
   ledger.record(0, :finished(40.0))
   ledger.record(1, each(:waiting, :lost, :failed("diverged")))
-  expect ledger.samples().get(here) == some(:finished(40.0))
+  expect ledger.samples().at(here) == some(:finished(40.0))
   ledger.record(1, :finished(41.0))
-  expect ledger.samples().get(here) == some(:finished(41.0))
+  expect ledger.samples().at(here) == some(:finished(41.0))
 }
 
 test "of two late results, the later job's counts" {
@@ -49,5 +49,5 @@ test "of two late results, the later job's counts" {
 
   ledger.record(1, :finished(41.0))
   ledger.record(0, :finished(40.0))
-  expect ledger.samples().get(here) == some(:finished(41.0))
+  expect ledger.samples().at(here) == some(:finished(41.0))
 }

@@ -6,7 +6,7 @@ import ./atlas { Atlas }
 import ./campaign { Campaign, Surveyed }
 import ./grain { Grain }
 import ./grid { Point, Region, Step }
-import ./ledger { Outcome, Samples }
+import ./ledger { Evidence, Outcome, Progress }
 import ./space { Axis, Space }
 import ./summary
 import ./surface { Surface }
@@ -54,7 +54,7 @@ table status_color(status: Status) -> Str {
 pub fn draw(campaign: Campaign, atlas: Atlas) -> Text {
   survey = atlas.survey
   progress = campaign.ledger.progress()
-  scale = color_scale(atlas.samples)
+  scale = color_scale(atlas.evidence)
   layers = layers_of(campaign.space)
   names = campaign.space.axes.map(axis => axis.name).join(", ")
   var parts: List<Html> = [
@@ -94,9 +94,13 @@ fn layers_of(space: Space) -> List<Layer> {
 // The lowest and highest results.
 data Scale { low: F64, high: F64 }
 
-fn color_scale(samples: Samples) -> Scale? {
-  values =
-    samples.filter_map((_, outcome) => if outcome is :finished(ozone) { F64(ozone) } else { none })
+fn color_scale(evidence: Evidence) -> Scale? {
+  values = evidence.by_point.filter_map((_, outcome) => if outcome is :finished(ozone) {
+    F64(ozone)
+  } else {
+    none
+  })
+
   Scale { low: try values.min_by(value => value), high: try values.max_by(value => value) }
 }
 
@@ -216,7 +220,7 @@ fn status_legend(campaign: Campaign, survey: [Surveyed]) -> List<Html> {
 fn status_panel(
   campaign: Campaign,
   survey: [Surveyed],
-  progress: Samples,
+  progress: Progress,
   layer: Layer,
 ) -> List<Html> {
   space = campaign.space
@@ -224,7 +228,7 @@ fn status_panel(
     F64(entry.region.high[2]) > layer.from and F64(entry.region.low[2]) < layer.to
   })
 
-  points = progress.keys().filter(point => layer.from <= F64(point[2]) < layer.to)
+  points = progress.by_point.keys().filter(point => layer.from <= F64(point[2]) < layer.to)
   grain = grain_of(space, shown.map(entry => entry.region) + points.map(point => box_at(point)))
 
   var regions = List<Html>()
@@ -240,9 +244,11 @@ fn status_panel(
   }
 
   var parts: List<Html> = ["<g stroke='#888888'>{regions}</g>\n"]
-  for point in points.sorted_by(point => progress[point] is not :finished(_)) {
+  for point in points.sorted_by(point => progress.by_point[point] is not :finished(_)) {
     (x, y) = pixel(space, point)
-    parts.push(marker(x, y, progress[point], mark_scale(space, grain.around(box_at(point)))))
+    parts.push(
+      marker(x, y, progress.by_point[point], mark_scale(space, grain.around(box_at(point))))
+    )
   }
 
   within = if space.axes.get(2) is some(axis) {

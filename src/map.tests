@@ -20,7 +20,7 @@ test "a failure is marked, and isn't on the color scale" {
     :finished(50.0 + x)
   })
 
-  expect color_scale(campaign.ledger.samples()) == Scale { low: 50.0, high: 66.0 }
+  expect color_scale(campaign.ledger.evidence()) == Scale { low: 50.0, high: 66.0 }
   expect drawn(campaign).contains(
     "<rect x='0' y='200' width='200' height='200' stroke-width='0.6' fill='{status_color(:failed)}'>"
       + "<title>blocked by a failed run: 0, 0 to 8, 8</title>"
@@ -86,7 +86,7 @@ fn allowed_colors(campaign: Campaign, atlas: Atlas, scale: Scale, at: [F64; 3]) 
 
 fn expect_tiles_show_estimates(edit rng: random.Rng, campaign: Campaign) {
   atlas = Atlas(campaign)
-  scale = color_scale(campaign.ledger.samples()) else {
+  scale = color_scale(atlas.evidence) else {
     expect not drawn(campaign).contains("crispEdges")
     return
   }

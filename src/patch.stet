@@ -1,23 +1,23 @@
 // Interpolation inside a box, which is linear along each axis.
 import ./grid { Point, Region }
-import ./ledger { Ozone, Samples }
+import ./ledger { Ozone, Outcomes }
 
 pub type Patch { cell: Region, pub readonly corners: List<(Point, Ozone)> }
 
-pub fn Patch.of(cell: Region, samples: Samples) -> Patch? {
+pub fn Patch.of(cell: Region, outcomes: Outcomes) -> Patch? {
   // Nothing is interpolated unless every corner has a result.
   claim (result is not none)
-    == every corner in cell.corners() { samples.get(corner) is some(:finished(_)) }
+    == every corner in cell.corners() { outcomes.get(corner) is some(:finished(_)) }
 
   claim if result is some(patch) {
     every (corner, ozone) in patch.corners {
-      cell.is_corner(corner) and samples.get(corner) is some(:finished(known)) and known == ozone
+      cell.is_corner(corner) and outcomes.get(corner) is some(:finished(known)) and known == ozone
     }
   }
 
   var corners = List<(Point, Ozone)>()
   for corner in cell.corners() {
-    some(:finished(ozone)) = samples.get(corner) else return none
+    some(:finished(ozone)) = outcomes.get(corner) else return none
     corners.push((corner, ozone))
   }
 

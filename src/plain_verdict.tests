@@ -2,11 +2,11 @@
 // geometry or interpolation, so that a slip there can't change both.
 import random
 import ./grid { AxisIndex, Point, Region }
-import ./ledger { Outcome, Samples }
-import ./verdict { Finding, Goal, Status, judge }
+import ./ledger { Outcome, Outcomes, Progress, Samples }
+import ./verdict { Finding, Goal, Status }
 
-fn number_at(samples: Samples, point: Point) -> F64? {
-  if samples.get(point) is some(:finished(ozone)) { ozone } else { none }
+fn number_at(outcomes: Outcomes, point: Point) -> F64? {
+  if outcomes.get(point) is some(:finished(ozone)) { ozone } else { none }
 }
 
 fn moved(take point: Point, axis: AxisIndex, step: Int) -> Point {
@@ -67,10 +67,10 @@ fn from_around(region: Region, point: Point) -> Prediction {
   Prediction { axis: axes.sorted_by(axis => -gaps[axis])[0], sources }
 }
 
-fn plain_findings(region: Region, samples: Samples, goal: Goal) -> List<Finding> {
+fn plain_findings(region: Region, outcomes: Outcomes, goal: Goal) -> List<Finding> {
   var findings = List<Finding>()
   for point in grid_points(region) {
-    ozone = number_at(samples, point) else continue
+    ozone = number_at(outcomes, point) else continue
     predictions: List<Prediction> = if is_own(region, point) {
       along_lines(region, point)
     } else {
@@ -79,7 +79,7 @@ fn plain_findings(region: Region, samples: Samples, goal: Goal) -> List<Finding>
 
     for Prediction { axis, sources } in predictions {
       known = sources.filter_map(
-        ((source, weight)) => number_at(samples, source).map(other => (other, weight))
+        ((source, weight)) => number_at(outcomes, source).map(other => (other, weight))
       )
       miss = (ozone - known.sum(((other, weight)) => other * weight)).abs()
       if known.size == sources.size and miss > goal.tolerance * 1.000000001 {
@@ -98,29 +98,30 @@ fn plain_findings(region: Region, samples: Samples, goal: Goal) -> List<Finding>
 }
 
 // Compares the two verdicts, and returns their status.
-fn expect_agreement(region: Region, samples: Samples, goal: Goal) -> Status {
-  judged = judge(region, samples, goal)
-  findings = plain_findings(region, samples, goal)
+fn expect_agreement(region: Region, outcomes: Outcomes, goal: Goal) -> Status {
+  judged = verdict.status_of(region, Progress { by_point: outcomes }, goal)
+  sharpest = verdict.reason_to_split(region, Samples { by_point: outcomes }, goal)
+  findings = plain_findings(region, outcomes, goal)
   splittable = findings.filter(found => region.high[found.axis] - region.low[found.axis] > 2)
 
   // Any of the largest findings will do.
   largest = splittable.filter(found => splittable.all(other => other.change <= found.change))
-  expect if judged.sharpest is some(found) { largest.has(found) } else { largest.is_empty() }
+  expect if sharpest is some(found) { largest.has(found) } else { largest.is_empty() }
 
   points = grid_points(region)
-  outcomes = points.filter_map(point => copy samples.get(point))
+  inside = points.filter_map(point => copy outcomes.get(point))
   expect Status.all.first_where(status => match status {
-    :awaiting => outcomes.has(:waiting)
-    :rough => judged.sharpest?.cause is some(:miss)
-    :crossing => judged.sharpest?.cause is some(:threshold)
-    :unsampled => points.any(point => is_own(region, point) and not samples.has(point))
-    :failed => outcomes.any(outcome => outcome is :failed(_))
-    :lost => outcomes.has(:lost)
+    :awaiting => inside.has(:waiting)
+    :rough => sharpest?.cause is some(:miss)
+    :crossing => sharpest?.cause is some(:threshold)
+    :unsampled => points.any(point => is_own(region, point) and not outcomes.has(point))
+    :failed => inside.any(outcome => outcome is :failed(_))
+    :lost => inside.has(:lost)
     :too_sharp => findings.any(found => found.cause is :miss)
     :settled => true
-  }) == judged.status
+  }) == judged
 
-  judged.status
+  judged
 }
 
 fn pick<T: Copy>(edit rng: random.Rng, choices: [T]) -> T { choices[rng.below(choices.size)] }
@@ -138,17 +139,17 @@ fn draw_region(edit rng: random.Rng) -> Region {
 // A plane with a few bumps and gaps, so that one result often decides the verdict. Some points are
 // a finer neighbor's, or just outside. The numbers are whole, so no arithmetic rounds and ties
 // occur.
-fn draw_samples(edit rng: random.Rng, region: Region) -> Samples {
+fn draw_outcomes(edit rng: random.Rng, region: Region) -> Outcomes {
   slopes = axes.map(_ => pick(edit rng, [0, 0, 1, -2]))
   beyond: Point = [region.high[0] + 1, region.high[1] + 1, region.high[2]]
   var points = grid_points(Region { low: region.low, high: beyond })
     .filter(point => is_own(region, point) or rng.below(8) == 0)
   rng.shuffle(edit points)
 
-  var samples = Samples()
+  var outcomes = Outcomes()
   for point in points {
     ozone = F64(70 + axes.sum(axis => slopes[axis] * (point[axis] - region.low[axis])))
-    samples[point] = match rng.below(6 * points.size) {
+    outcomes[point] = match rng.below(6 * points.size) {
       0 => continue
       1 => :waiting
       2 => :failed("")
@@ -158,7 +159,7 @@ fn draw_samples(edit rng: random.Rng, region: Region) -> Samples {
     }
   }
 
-  samples
+  outcomes
 }
 
 fn try_seed(seed: u64) -> Status {
@@ -166,7 +167,7 @@ fn try_seed(seed: u64) -> Status {
   region = draw_region(edit rng)
   threshold: F64? = if rng.below(3) == 0 { none } else { pick(edit rng, [69.0, 70.0, 71.0]) }
   goal = Goal { tolerance: pick(edit rng, [0.5, 1.0, 2.0, 9.0]), threshold }
-  expect_agreement(region, draw_samples(edit rng, region), goal)
+  expect_agreement(region, draw_outcomes(edit rng, region), goal)
 }
 
 test "the verdict agrees with a plain one" (seed: u64) { _ = try_seed(seed) }

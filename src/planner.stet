@@ -7,7 +7,7 @@ import ./verdict
 
 // The point has no number, and none is on its way.
 spec fn is_gap(samples: Samples, point: Point) -> Bool {
-  samples.get(point) is none | some(:lost | :failed(_))
+  samples.at(point) is none | some(:lost | :failed(_))
 }
 
 // Adds the batch to the ledger, and returns how many jobs it has. With `retry_failed`, points that
@@ -78,7 +78,7 @@ fn retries(campaign: Campaign, samples: Samples, retry_failed: Bool) -> List<Poi
   var points = List<Point>()
   for position in campaign.ledger.latest.values().sorted() {
     point = campaign.ledger.jobs[position].point
-    is_due = match samples[point] {
+    is_due = match samples.by_point[point] {
       :lost => retry_failed or campaign.ledger.attempts(position) < campaign.policy.attempts
       :failed(_) => retry_failed
       :waiting | :finished(_) => false
@@ -93,7 +93,7 @@ fn retries(campaign: Campaign, samples: Samples, retry_failed: Bool) -> List<Poi
 fn unrequested_points(region: Region, samples: Samples) -> List<Point> {
   claim every point in result { is_gap(samples, point) }
 
-  region.sample_points().filter(point => not samples.has(point))
+  region.sample_points().filter(point => not samples.by_point.has(point))
 }
 
 data Candidate { split: Split, change: F64 }
@@ -103,8 +103,8 @@ fn comes_first(a: Candidate, b: Candidate) -> Bool {
 }
 
 fn consider(edit candidates: Heap<Candidate>, campaign: Campaign, samples: Samples, region: Size) {
-  judged = verdict.judge(campaign.mesh.regions[region], samples, campaign.policy.goal)
-  if judged.sharpest is some(finding) {
+  reason = verdict.reason_to_split(campaign.mesh.regions[region], samples, campaign.policy.goal)
+  if reason is some(finding) {
     split = Split { region, axis: finding.axis }
     candidates.push(Candidate { split, change: finding.change }, comes_first)
   }

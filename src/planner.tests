@@ -87,7 +87,7 @@ fn ridge(x: F64, y: F64, z: F64) -> F64 {
 test "a finished map predicts the points that were never run" {
   var campaign = small_campaign(budget: 5000, batch_size: 40, axis_count: each(2, 3))
   run_to_end(edit campaign, (x, y, z) => :finished(ridge(x, y, z)))
-  samples = campaign.ledger.samples()
+  samples = campaign.ledger.samples().by_point
   expect statuses(campaign) == Set.of([Status.settled])
   expect samples.size < Int(17).pow(campaign.space.axes.size) * 2 / 3
   for region in campaign.mesh.regions {

@@ -28,7 +28,7 @@ pub fn level_crossings(campaign: Campaign, level: Ozone) -> Text {
   atlas = Atlas(campaign)
   var writer = csv.Writer.for_programs(',', line_ending: :lf)
   writer.write_row(tables.axis_names(campaign) + ["along", "from", "to", "region"])
-  for crossing in crossings.find(campaign.mesh.regions, atlas.samples, level) {
+  for crossing in crossings.find(campaign.mesh.regions, atlas.evidence, level) {
     conditions = crossing.conditions(campaign.space)
     for condition in conditions { writer.write_cell(condition) }
     writer.write_cell(campaign.space.axes[crossing.along].name)

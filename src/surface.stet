@@ -16,7 +16,8 @@ pub fn estimate(atlas: Atlas, steps: Step, level: Step, side: Int) -> Surface {
   for box in atlas.boxes_across(level) {
     empty = surface.empty_tiles(box, steps)
     if empty.is_empty() or not atlas.is_usable(box) { continue }
-    patch = Patch.of(box, atlas.samples) else panic("a usable box has a number at each corner")
+    patch =
+      Patch.of(box, atlas.evidence.by_point) else panic("a usable box has a number at each corner")
     for (column, row) in empty {
       middle = [(F64(column) + 0.5) * tile_width, (F64(row) + 0.5) * tile_width, F64(level)]
       surface.tiles[row * side + column] = patch.ozone_at(middle)

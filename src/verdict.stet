@@ -1,6 +1,6 @@
 // Decides whether a region is settled, and if it should be split, along which axis.
 import ./grid { AxisIndex, Point, Region }
-import ./ledger { Ozone, Samples }
+import ./ledger { Outcomes, Ozone, Progress, Samples }
 import ./patch { Patch }
 
 pub type Tolerance = F64 where it > 0.0 and it.is_finite(), "has to be a number above 0"
@@ -35,14 +35,14 @@ pub data Finding { axis: AxisIndex, cause: Cause, change: F64 }
 
 // `sharpest` is the largest finding that a split could help with. A region may have one while it's
 // still awaiting other results, so that one slow job doesn't hold up its neighborhood.
-pub data Verdict { status: Status, sharpest: Finding? }
+data Verdict { status: Status, sharpest: Finding? }
 
-spec fn is_awaited(region: Region, samples: Samples) -> Bool {
-  any point, outcome in samples { region.contains(point) and outcome is :waiting }
+spec fn is_awaited(region: Region, outcomes: Outcomes) -> Bool {
+  any point, outcome in outcomes { region.contains(point) and outcome is :waiting }
 }
 
-spec fn is_blocked(region: Region, samples: Samples) -> Bool {
-  any point, outcome in samples { region.contains(point) and outcome is :failed(_) | :lost }
+spec fn is_blocked(region: Region, outcomes: Outcomes) -> Bool {
+  any point, outcome in outcomes { region.contains(point) and outcome is :failed(_) | :lost }
 }
 
 // The miss exceeds the tolerance by no more than a billionth of it.
@@ -65,12 +65,12 @@ spec fn meets_goal_along(
   axis: AxisIndex,
   point: Point,
   ozone: Ozone,
-  samples: Samples,
+  outcomes: Outcomes,
   goal: Goal,
 ) -> Bool {
   ends = region.ends_of_line(point, axis)
-  samples.get(ends[0]) is some(:finished(low))
-    and samples.get(ends[1]) is some(:finished(high))
+  outcomes.get(ends[0]) is some(:finished(low))
+    and outcomes.get(ends[1]) is some(:finished(high))
     and goal.is_within_tolerance(ozone, 0.5 * low + 0.5 * high)
     and is_located(region, axis, ozone, low, goal)
     and is_located(region, axis, ozone, high, goal)
@@ -81,16 +81,16 @@ spec fn meets_goal_around(
   region: Region,
   point: Point,
   ozone: Ozone,
-  samples: Samples,
+  outcomes: Outcomes,
   goal: Goal,
 ) -> Bool {
   require region.contains(point)
 
   cell = region.cell_around(point)
-  interpolate(cell, point, samples) is some(estimate)
+  interpolate(cell, point, outcomes) is some(estimate)
     and goal.is_within_tolerance(ozone, estimate)
     and every corner: Point {
-      if cell.is_corner(corner) and samples.get(corner) is some(:finished(other)) {
+      if cell.is_corner(corner) and outcomes.get(corner) is some(:finished(other)) {
         is_located(region, cell.widest_axis(), ozone, other, goal)
       }
     }
@@ -100,31 +100,31 @@ spec fn meets_goal_at(
   region: Region,
   point: Point,
   ozone: Ozone,
-  samples: Samples,
+  outcomes: Outcomes,
   goal: Goal,
 ) -> Bool {
   require region.contains(point)
 
   if not region.is_own_point(point) {
-    return meets_goal_around(region, point, ozone, samples, goal)
+    return meets_goal_around(region, point, ozone, outcomes, goal)
   }
 
   every axis in 0..3 {
-    region.is_end(axis, point[axis]) or meets_goal_along(region, axis, point, ozone, samples, goal)
+    region.is_end(axis, point[axis]) or meets_goal_along(region, axis, point, ozone, outcomes, goal)
   }
 }
 
-spec fn has_own_results(region: Region, samples: Samples) -> Bool {
+spec fn has_own_results(region: Region, outcomes: Outcomes) -> Bool {
   every point: Point {
-    if region.is_own_point(point) { samples.get(point) is some(:finished(_)) }
+    if region.is_own_point(point) { outcomes.get(point) is some(:finished(_)) }
   }
 }
 
 // Every result is in, none misses by more than the tolerance, and no crossing is left to locate.
-pub spec fn is_resolved(region: Region, samples: Samples, goal: Goal) -> Bool {
-  has_own_results(region, samples) and every point, outcome in samples {
+pub spec fn is_resolved(region: Region, outcomes: Outcomes, goal: Goal) -> Bool {
+  has_own_results(region, outcomes) and every point, outcome in outcomes {
     if region.contains(point) {
-      outcome is :finished(ozone) and meets_goal_at(region, point, ozone, samples, goal)
+      outcome is :finished(ozone) and meets_goal_at(region, point, ozone, outcomes, goal)
     }
   }
 }
@@ -136,33 +136,43 @@ spec fn are_harmless(findings: [Finding], region: Region) -> Bool {
   }
 }
 
-pub fn judge(region: Region, samples: Samples, goal: Goal) -> Verdict {
-  claim (result.status is :settled) == is_resolved(region, samples, goal)
+// This goes by the progress, so that no region is settled while a retry in it is out.
+pub fn status_of(region: Region, progress: Progress, goal: Goal) -> Status {
+  judge(region, progress.by_point, goal).status
+}
+
+// This goes by the samples, so that a late result can call for a split while its retry is out.
+pub fn reason_to_split(region: Region, samples: Samples, goal: Goal) -> Finding? {
+  judge(region, samples.by_point, goal).sharpest
+}
+
+fn judge(region: Region, outcomes: Outcomes, goal: Goal) -> Verdict {
+  claim (result.status is :settled) == is_resolved(region, outcomes, goal)
 
   // A settled region has a result at each of its own points, and at any other that was requested
   // in it or on its border.
   claim if result.status is :settled {
-    every point in region.sample_points() { samples.get(point) is some(:finished(_)) }
+    every point in region.sample_points() { outcomes.get(point) is some(:finished(_)) }
   }
 
   claim if result.status is :settled {
-    every point, outcome in samples {
+    every point, outcome in outcomes {
       if region.contains(point) { outcome is :finished(_) }
     }
   }
 
-  claim (result.status is :awaiting) == is_awaited(region, samples)
-  claim if result.status is :failed | :lost { is_blocked(region, samples) }
+  claim (result.status is :awaiting) == is_awaited(region, outcomes)
+  claim if result.status is :failed | :lost { is_blocked(region, outcomes) }
 
   var findings = List<Finding>(), is_awaiting = false, has_failed = false, has_lost = false
-  for point, outcome in samples {
+  for point, outcome in outcomes {
     // The prover can find this one, but slowly.
-    invariant if is_awaiting { is_awaited(region, samples) }
-    invariant if has_failed or has_lost { is_blocked(region, samples) }
-    invariant if has_own_results(region, samples) {
-      are_harmless(findings, region) == every seen, known in samples {
+    invariant if is_awaiting { is_awaited(region, outcomes) }
+    invariant if has_failed or has_lost { is_blocked(region, outcomes) }
+    invariant if has_own_results(region, outcomes) {
+      are_harmless(findings, region) == every seen, known in outcomes {
         if not _rest.has(seen) and region.contains(seen) and known is :finished(ozone) {
-          meets_goal_at(region, seen, ozone, samples, goal)
+          meets_goal_at(region, seen, ozone, outcomes, goal)
         }
       }
     }
@@ -172,7 +182,7 @@ pub fn judge(region: Region, samples: Samples, goal: Goal) -> Verdict {
       :waiting => is_awaiting = true
       :failed(_) => has_failed = true
       :lost => has_lost = true
-      :finished(ozone) => findings.append(findings_at(region, point, ozone, samples, goal))
+      :finished(ozone) => findings.append(findings_at(region, point, ozone, outcomes, goal))
     }
   }
 
@@ -180,23 +190,23 @@ pub fn judge(region: Region, samples: Samples, goal: Goal) -> Verdict {
     findings.filter(finding => region.can_split(finding.axis)).max_by(finding => finding.change)
 
   // A resolved region gives no reason for any other status.
-  prove if is_resolved(region, samples, goal) {
+  prove if is_resolved(region, outcomes, goal) {
     are_harmless(findings, region) and sharpest is none
   }
 
   // That includes a job that hasn't given a number.
-  prove if is_resolved(region, samples, goal) { not (is_awaiting or has_failed or has_lost) }
+  prove if is_resolved(region, outcomes, goal) { not (is_awaiting or has_failed or has_lost) }
 
   // It also includes a point that's missing.
-  prove if has_own_results(region, samples) {
-    every point in region.sample_points() { samples.has(point) }
+  prove if has_own_results(region, outcomes) {
+    every point in region.sample_points() { outcomes.has(point) }
   }
 
   status: Status = if is_awaiting {
     :awaiting
   } else if sharpest is some(finding) {
     if finding.cause is :miss { :rough } else { :crossing }
-  } else if not region.sample_points().all(point => samples.has(point)) {
+  } else if not region.sample_points().all(point => outcomes.has(point)) {
     :unsampled
   } else if has_failed {
     :failed
@@ -211,7 +221,7 @@ pub fn judge(region: Region, samples: Samples, goal: Goal) -> Verdict {
 
   // The other way around, the loop's invariant needs these of a settled region.
   prove if status is :settled {
-    has_own_results(region, samples) and are_harmless(findings, region)
+    has_own_results(region, outcomes) and are_harmless(findings, region)
   }
 
   Verdict { status, sharpest }
@@ -219,48 +229,48 @@ pub fn judge(region: Region, samples: Samples, goal: Goal) -> Verdict {
 
 // The threshold never hides in a large settled region: if it can still be halved along each of its
 // axes, every one of its own results is on the same side as its center's.
-pub proof fn no_crossing_is_hidden(region: Region, samples: Samples, goal: Goal, point: Point) {
-  require is_resolved(region, samples, goal), region.is_own_point(point)
+pub proof fn no_crossing_is_hidden(region: Region, outcomes: Outcomes, goal: Goal, point: Point) {
+  require is_resolved(region, outcomes, goal), region.is_own_point(point)
   require every axis in 0..3 { region.width(axis) == 0 or region.width(axis) >= 4 }
 
   claim are_on_one_side(
     point,
     [region.middle(0), region.middle(1), region.middle(2)],
-    samples,
+    outcomes,
     goal,
   )
 
   (x, y, z) = (region.middle(0), region.middle(1), region.middle(2))
-  step_to_middle(region, samples, goal, 0, point, [x, point[1], point[2]])
-  step_to_middle(region, samples, goal, 1, [x, point[1], point[2]], [x, y, point[2]])
-  step_to_middle(region, samples, goal, 2, [x, y, point[2]], [x, y, z])
+  step_to_middle(region, outcomes, goal, 0, point, [x, point[1], point[2]])
+  step_to_middle(region, outcomes, goal, 1, [x, point[1], point[2]], [x, y, point[2]])
+  step_to_middle(region, outcomes, goal, 2, [x, y, point[2]], [x, y, z])
 }
 
-spec fn are_on_one_side(a: Point, b: Point, samples: Samples, goal: Goal) -> Bool {
-  samples.get(a) is some(:finished(first))
-    and samples.get(b) is some(:finished(second))
+spec fn are_on_one_side(a: Point, b: Point, outcomes: Outcomes, goal: Goal) -> Bool {
+  outcomes.get(a) is some(:finished(first))
+    and outcomes.get(b) is some(:finished(second))
     and (goal.threshold is not some(level) or (first < level) == (second < level))
 }
 
 proof fn step_to_middle(
   region: Region,
-  samples: Samples,
+  outcomes: Outcomes,
   goal: Goal,
   axis: AxisIndex,
   from: Point,
   to: Point,
 ) {
-  require is_resolved(region, samples, goal), region.is_own_point(from)
+  require is_resolved(region, outcomes, goal), region.is_own_point(from)
   require region.width(axis) == 0 or region.width(axis) >= 4
   require every other in 0..3 {
     to[other] == if other == axis { region.middle(axis) } else { from[other] }
   }
 
-  claim are_on_one_side(from, to, samples, goal)
+  claim are_on_one_side(from, to, outcomes, goal)
 
   prove region.is_own_point(to) and region.contains(to)
-  prove samples.get(to) is some(:finished(ozone))
-    and meets_goal_at(region, to, ozone, samples, goal)
+  prove outcomes.get(to) is some(:finished(ozone))
+    and meets_goal_at(region, to, ozone, outcomes, goal)
 
   ends = region.ends_of_line(to, axis)
   prove from == to or from == ends[0] or from == ends[1]
@@ -271,31 +281,31 @@ fn findings_at(
   region: Region,
   point: Point,
   ozone: Ozone,
-  samples: Samples,
+  outcomes: Outcomes,
   goal: Goal,
 ) -> List<Finding> {
   require region.contains(point)
 
-  claim if has_own_results(region, samples) {
-    are_harmless(result, region) == meets_goal_at(region, point, ozone, samples, goal)
+  claim if has_own_results(region, outcomes) {
+    are_harmless(result, region) == meets_goal_at(region, point, ozone, outcomes, goal)
   }
 
   // A finer neighbor has points on the border, between this region's own.
   cell = region.cell_around(point)
-  if cell.low != cell.high { return findings_around(region, point, ozone, samples, goal) }
+  if cell.low != cell.high { return findings_around(region, point, ozone, outcomes, goal) }
 
   // Each axis is tried alone, because at a saddle their errors would cancel.
   var findings = List<Finding>()
   for axis in 0..3 {
-    invariant if has_own_results(region, samples) {
+    invariant if has_own_results(region, outcomes) {
       are_harmless(findings, region) == every done in 0..axis {
         region.is_end(done, point[done])
-          or meets_goal_along(region, done, point, ozone, samples, goal)
+          or meets_goal_along(region, done, point, ozone, outcomes, goal)
       }
     }
 
     if region.low[axis] < point[axis] < region.high[axis] {
-      findings.append(findings_along(region, axis, point, ozone, samples, goal))
+      findings.append(findings_along(region, axis, point, ozone, outcomes, goal))
     }
   }
 
@@ -307,11 +317,11 @@ fn findings_along(
   axis: AxisIndex,
   point: Point,
   ozone: Ozone,
-  samples: Samples,
+  outcomes: Outcomes,
   goal: Goal,
 ) -> List<Finding> {
-  claim if has_own_results(region, samples) and region.is_own_point(point) {
-    are_harmless(result, region) == meets_goal_along(region, axis, point, ozone, samples, goal)
+  claim if has_own_results(region, outcomes) and region.is_own_point(point) {
+    are_harmless(result, region) == meets_goal_along(region, axis, point, ozone, outcomes, goal)
   }
 
   ends = region.ends_of_line(point, axis)
@@ -319,21 +329,21 @@ fn findings_along(
     region.is_own_point(ends[0]) and region.is_own_point(ends[1])
   }
 
-  misses(axis, ozone, halfway_between(ends, samples), goal)
-    + crossings(axis, ozone, ends, samples, goal)
+  misses(axis, ozone, halfway_between(ends, outcomes), goal)
+    + crossings(axis, ozone, ends, outcomes, goal)
 }
 
 fn findings_around(
   region: Region,
   point: Point,
   ozone: Ozone,
-  samples: Samples,
+  outcomes: Outcomes,
   goal: Goal,
 ) -> List<Finding> {
   require region.contains(point)
 
-  claim if has_own_results(region, samples) {
-    are_harmless(result, region) == meets_goal_around(region, point, ozone, samples, goal)
+  claim if has_own_results(region, outcomes) {
+    are_harmless(result, region) == meets_goal_around(region, point, ozone, outcomes, goal)
   }
 
   cell = region.cell_around(point)
@@ -342,14 +352,14 @@ fn findings_around(
   }
 
   widest = cell.widest_axis()
-  estimate = interpolate(cell, point, samples)
-  prove if has_own_results(region, samples) { estimate is not none }
+  estimate = interpolate(cell, point, outcomes)
+  prove if has_own_results(region, outcomes) { estimate is not none }
   missed = misses(widest, ozone, estimate, goal)
-  crossed = crossings(widest, ozone, cell.corners(), samples, goal)
+  crossed = crossings(widest, ozone, cell.corners(), outcomes, goal)
   prove are_harmless(missed + crossed, region)
     == (are_harmless(missed, region) and are_harmless(crossed, region))
   prove if are_harmless(crossed, region) { crossed.is_empty() or not region.can_split(widest) }
-  prove if meets_goal_around(region, point, ozone, samples, goal) and region.can_split(widest) {
+  prove if meets_goal_around(region, point, ozone, outcomes, goal) and region.can_split(widest) {
     crossed.is_empty()
   } by {
     prove every corner in cell.corners() { cell.is_corner(corner) }
@@ -358,18 +368,18 @@ fn findings_around(
   missed + crossed
 }
 
-fn halfway_between(ends: [Point; 2], samples: Samples) -> F64? {
-  some(:finished(low)) = samples.get(ends[0]) else return none
-  some(:finished(high)) = samples.get(ends[1]) else return none
+fn halfway_between(ends: [Point; 2], outcomes: Outcomes) -> F64? {
+  some(:finished(low)) = outcomes.get(ends[0]) else return none
+  some(:finished(high)) = outcomes.get(ends[1]) else return none
   0.5 * low + 0.5 * high
 }
 
-fn interpolate(cell: Region, point: Point, samples: Samples) -> F64? {
+fn interpolate(cell: Region, point: Point, outcomes: Outcomes) -> F64? {
   claim (result is not none) == every corner: Point {
-    if cell.is_corner(corner) { samples.get(corner) is some(:finished(_)) }
+    if cell.is_corner(corner) { outcomes.get(corner) is some(:finished(_)) }
   }
 
-  Patch.of(cell, samples)?.at([F64(point[0]), F64(point[1]), F64(point[2])])
+  Patch.of(cell, outcomes)?.at([F64(point[0]), F64(point[1]), F64(point[2])])
 }
 
 fn misses(axis: AxisIndex, ozone: F64, estimate: F64?, goal: Goal) -> List<Finding> {
@@ -388,17 +398,17 @@ fn crossings(
   axis: AxisIndex,
   ozone: F64,
   neighbors: [Point],
-  samples: Samples,
+  outcomes: Outcomes,
   goal: Goal,
 ) -> List<Finding> {
   claim every finding in result { finding.axis == axis and finding.cause is :threshold }
   claim result.is_empty() == every neighbor in neighbors {
-    if samples.get(neighbor) is some(:finished(other)) { not goal.is_crossed(ozone, other) }
+    if outcomes.get(neighbor) is some(:finished(other)) { not goal.is_crossed(ozone, other) }
   }
 
   var findings = List<Finding>()
   for neighbor in neighbors {
-    if samples.get(neighbor) is some(:finished(other)) and goal.is_crossed(ozone, other) {
+    if outcomes.get(neighbor) is some(:finished(other)) and goal.is_crossed(ozone, other) {
       findings.push(Finding { axis, cause: :threshold, change: (ozone - other).abs() })
     }
   }

@@ -3,13 +3,13 @@ const finest = Region { low: [0, 0, 0], high: [2, 2, 0] }
 const within_one = Goal { tolerance: 1.0, threshold: none }
 const around_70 = Goal { tolerance: 1.0, threshold: 70.0 }
 
-fn sampled(region: Region, ozone: fn(F64, F64, F64) -> F64) -> Samples {
-  var samples = Samples()
+fn sampled(region: Region, ozone: fn(F64, F64, F64) -> F64) -> Outcomes {
+  var outcomes = Outcomes()
   for point in region.sample_points() {
-    samples[point] = :finished(ozone(F64(point[0]), F64(point[1]), F64(point[2])))
+    outcomes[point] = :finished(ozone(F64(point[0]), F64(point[1]), F64(point[2])))
   }
 
-  samples
+  outcomes
 }
 
 fn split_for(status: Status, axis: AxisIndex, cause: Cause, change: F64) -> Verdict {
@@ -17,14 +17,14 @@ fn split_for(status: Status, axis: AxisIndex, cause: Cause, change: F64) -> Verd
 }
 
 test "a steep region is settled if interpolation predicts it" {
-  samples = sampled(square, (x, y, _) => 100.0 * x - 30.0 * y + x * y)
-  expect judge(square, samples, within_one) == Verdict { status: :settled, sharpest: none }
+  outcomes = sampled(square, (x, y, _) => 100.0 * x - 30.0 * y + x * y)
+  expect judge(square, outcomes, within_one) == Verdict { status: :settled, sharpest: none }
 }
 
 test "a curved region is split along the axis that misses most" {
   cube = Region { low: [0, 0, 0], high: [8, 8, 8] }
-  samples = sampled(cube, (x, _, z) => x * x + 2.0 * z * z)
-  expect judge(cube, samples, within_one) == split_for(:rough, 2, :miss, 32.0)
+  outcomes = sampled(cube, (x, _, z) => x * x + 2.0 * z * z)
+  expect judge(cube, outcomes, within_one) == split_for(:rough, 2, :miss, 32.0)
 }
 
 test "a saddle isn't settled, although its corners predict its center" {
@@ -32,9 +32,9 @@ test "a saddle isn't settled, although its corners predict its center" {
 }
 
 test "a miss of exactly the tolerance is allowed" {
-  samples = sampled(square, (x, _, _) => x * x)
-  expect judge(square, samples, Goal { tolerance: 16.0, threshold: none }).status == :settled
-  expect judge(square, samples, Goal { tolerance: 15.9, threshold: none }).status == :rough
+  outcomes = sampled(square, (x, _, _) => x * x)
+  expect judge(square, outcomes, Goal { tolerance: 16.0, threshold: none }).status == :settled
+  expect judge(square, outcomes, Goal { tolerance: 15.9, threshold: none }).status == :rough
 }
 
 type Digits = Int where -100_000 <= it <= 100_000
@@ -53,15 +53,15 @@ test "in any unit, a decimal miss of the tolerance is allowed, and no more than 
 
   // The result that misses is the region's center, or a finer neighbor's.
   odd: Point = each([4, 4, 0], [8, 1, 0], [0, 6, 0])
-  var samples = Samples()
+  var outcomes = Outcomes()
   for point in square.sample_points() {
-    samples[point] = :finished(decimal(start + slope * point[1], exponent))
+    outcomes[point] = :finished(decimal(start + slope * point[1], exponent))
   }
 
   sign = if is_below { -1 } else { 1 }
   ozone = decimal(start + slope * odd[1] + sign * tolerance, exponent)
-  samples[odd] = :finished(ozone + F64(sign) * goal.tolerance * billionths * 1e-9)
-  verdict = judge(square, samples, goal)
+  outcomes[odd] = :finished(ozone + F64(sign) * goal.tolerance * billionths * 1e-9)
+  verdict = judge(square, outcomes, goal)
   expect verdict.status == status and (verdict.sharpest is none) == (status is :settled)
 }
 
@@ -81,8 +81,8 @@ test "a result at the threshold counts as above it" {
 }
 
 test "a jump that the finest step can't follow stays unresolved" {
-  samples = sampled(finest, (x, _, _) => if x > 0.0 { 90.0 } else { 10.0 })
-  expect judge(finest, samples, within_one) == Verdict { status: :too_sharp, sharpest: none }
+  outcomes = sampled(finest, (x, _, _) => if x > 0.0 { 90.0 } else { 10.0 })
+  expect judge(finest, outcomes, within_one) == Verdict { status: :too_sharp, sharpest: none }
 }
 
 test "a gap is no evidence of a change, and keeps the region from settling" {
@@ -94,34 +94,34 @@ test "a gap is no evidence of a change, and keeps the region from settling" {
 
   // Among zeros, a gap that was read as zero would settle the region, and among nineties split it.
   level = each(0.0, 90.0)
-  var samples = sampled(square, (_, _, _) => level)
-  samples[each(square.sample_points()[each(0..9)], [8, 3, 0])] = outcome
-  expect judge(square, samples, around_70) == Verdict { status, sharpest: none }
+  var outcomes = sampled(square, (_, _, _) => level)
+  outcomes[each(square.sample_points()[each(0..9)], [8, 3, 0])] = outcome
+  expect judge(square, outcomes, around_70) == Verdict { status, sharpest: none }
 }
 
 test "a region that lacks a point is unsampled" {
-  var samples = sampled(square, (_, _, _) => 5.0)
-  _ = samples.swap_remove([4, 4, 0])
-  expect judge(square, samples, within_one).status == :unsampled
+  var outcomes = sampled(square, (_, _, _) => 5.0)
+  _ = outcomes.swap_remove([4, 4, 0])
+  expect judge(square, outcomes, within_one).status == :unsampled
 }
 
 test "a miss is found while another result is awaited" {
-  var samples = sampled(square, (x, _, _) => x * x)
-  samples[[4, 4, 0]] = :waiting
-  expect judge(square, samples, within_one) == split_for(:awaiting, 0, :miss, 16.0)
+  var outcomes = sampled(square, (x, _, _) => x * x)
+  outcomes[[4, 4, 0]] = :waiting
+  expect judge(square, outcomes, within_one) == split_for(:awaiting, 0, :miss, 16.0)
 }
 
 test "a finer neighbor's result on the border can reopen a region" {
-  var samples = sampled(square, (_, y, _) => 60.0 + y)
-  samples[[8, 1, 0]] = :finished(61.5)
-  samples[[9, 1, 0]] = :finished(500.0)
-  expect judge(square, samples, within_one).status == :settled
-  samples[[8, 1, 0]] = :finished(66.0)
-  expect judge(square, samples, within_one) == split_for(:rough, 1, :miss, 5.0)
+  var outcomes = sampled(square, (_, y, _) => 60.0 + y)
+  outcomes[[8, 1, 0]] = :finished(61.5)
+  outcomes[[9, 1, 0]] = :finished(500.0)
+  expect judge(square, outcomes, within_one).status == :settled
+  outcomes[[8, 1, 0]] = :finished(66.0)
+  expect judge(square, outcomes, within_one) == split_for(:rough, 1, :miss, 5.0)
 }
 
 test "results at the ends of the range of floats are a miss" {
-  samples = sampled(square, (x, _, _) => if x == 4.0 { F64.max_value() } else { F64.min_value() })
+  outcomes = sampled(square, (x, _, _) => if x == 4.0 { F64.max_value() } else { F64.min_value() })
   goal = Goal { tolerance: each(1.0, F64.max_value()), threshold: none }
-  expect judge(square, samples, goal).status == :rough
+  expect judge(square, outcomes, goal).status == :rough
 }
