@@ -96,7 +96,7 @@ pub fn Atlas.look_up(self, place: Place) -> Answer {
   }
 
   // A point that has a number gets it, and nothing else is called simulated.
-  claim if cell.low == cell.high and @evidence.at(cell.low) is some(:finished(ozone)) {
+  claim if cell.is_point() and @evidence.at(cell.low) is some(:finished(ozone)) {
     result.estimate == :simulated(ozone)
   } else {
     result.estimate is not :simulated(_)
@@ -119,13 +119,13 @@ pub fn Atlas.look_up(self, place: Place) -> Answer {
   }
 
   // A failed point never gets one.
-  claim if cell.low == cell.high and @evidence.at(cell.low) is some(:failed(_)) {
+  claim if cell.is_point() and @evidence.at(cell.low) is some(:failed(_)) {
     result.estimate is :unknown
   }
 
   // With a finder, any other place does, unless no point has a number.
   claim if @finder is not none and result.estimate is :unknown {
-    (cell.low == cell.high and @evidence.at(cell.low) is some(:failed(_)))
+    (cell.is_point() and @evidence.at(cell.low) is some(:failed(_)))
       or every point: Point { @evidence.at(point) is not some(:finished(_)) }
   }
 
@@ -159,7 +159,7 @@ fn first_status(touching: [Surveyed]) -> Status {
 
 fn Atlas.estimate(self, touching: [Surveyed], place: Place) -> Estimate {
   cell = place.cell
-  if cell.low == cell.high and @evidence.at(cell.low) is some(:finished(ozone)) {
+  if cell.is_point() and @evidence.at(cell.low) is some(:finished(ozone)) {
     return :simulated(ozone)
   }
 
@@ -173,9 +173,7 @@ fn Atlas.fall_back(self, place: Place) -> Estimate {
   finder = @finder else return :unknown
 
   // A failed simulation is never treated as a number, even a neighbor's.
-  if place.cell.low == place.cell.high and @evidence.at(place.cell.low) is some(:failed(_)) {
-    return :unknown
-  }
+  if place.cell.is_point() and @evidence.at(place.cell.low) is some(:failed(_)) { return :unknown }
 
   point = finder.nearest(place) else return :unknown
   :finished(ozone) = @evidence.by_point[point] else panic("the finder's points have numbers")

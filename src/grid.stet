@@ -13,6 +13,16 @@ pub type Point = [Step; 3]
 pub data Region { low: Point, high: Point }
   where low[0] <= high[0] and low[1] <= high[1] and low[2] <= high[2]
 
+pub fn Region.of_point(point: Point) -> Region { Region { low: point, high: point } }
+
+// The box has no width at all. A cell has none when its conditions are exactly on a grid point.
+pub fn Region.is_point(self) -> Bool {
+  // Other claims rely on this one, to say which conditions are a point's.
+  claim result == every axis in 0..3 { @low[axis] == @high[axis] }
+
+  @low == @high
+}
+
 pub fn Region.width(self, axis: AxisIndex) -> Int { @high[axis] - @low[axis] }
 
 pub fn Region.middle(self, axis: AxisIndex) -> Step { (@low[axis] + @high[axis]) / 2 }
@@ -92,7 +102,7 @@ pub fn Region.ends_of_line(self, point: Point, axis: AxisIndex) -> [Point; 2] {
 }
 
 // The smallest box around a point in the region whose corners are all sample points.
-pub fn Region.cell_around(self, point: Point) -> Region {
+pub fn Region.own_box_around(self, point: Point) -> Region {
   require @contains(point)
 
   claim every axis in 0..3 {
@@ -106,15 +116,15 @@ pub fn Region.cell_around(self, point: Point) -> Region {
       }
   }
 
-  var cell = self
+  var box = self
   for axis in 0..3 {
     for step in @ends_and_middle(axis) {
-      if step <= point[axis] { cell.low[axis] = max(cell.low[axis], step) }
-      if step >= point[axis] { cell.high[axis] = min(cell.high[axis], step) }
+      if step <= point[axis] { box.low[axis] = max(box.low[axis], step) }
+      if step >= point[axis] { box.high[axis] = min(box.high[axis], step) }
     }
   }
 
-  cell
+  box
 }
 
 // The smallest box of whole steps around some conditions. It's flat along each axis where they're

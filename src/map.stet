@@ -74,7 +74,7 @@ pub fn draw(campaign: Campaign, atlas: Atlas) -> Text {
   height = first_row_y + layers.size * row_height - 20
   page: Html = """
     <svg xmlns='http://www.w3.org/2000/svg' width='{page_width}' height='{height}' viewBox='0 0 {page_width} {height}' font-family='sans-serif' font-size='13' fill='{ink}'>
-    {box(0, 0, page_width, height, "#ffffff")}{parts}</svg>
+    {rectangle(0, 0, page_width, height, "#ffffff")}{parts}</svg>
 
     """
   page.text()
@@ -116,9 +116,12 @@ fn Scale.color(self, ozone: F64) -> Str {
 }
 
 fn ozone_legend(scale: Scale?, goal: Goal) -> List<Html> {
-  var parts: List<Html> = [box(0, 54, 14, 14, no_estimate_color), label(20, 66, "no estimate")]
+  var parts: List<Html> = [
+    rectangle(0, 54, 14, 14, no_estimate_color),
+    label(20, 66, "no estimate"),
+  ]
   if scale is some(range) {
-    for band, color in band_colors { parts.push(box(band * 33, 0, 33, 18, color)) }
+    for band, color in band_colors { parts.push(rectangle(band * 33, 0, 33, 18, color)) }
     slack = range.high * label_slack - range.low * label_slack
     for third in 0..=3 {
       fraction = F64(third) / 3.0
@@ -128,7 +131,7 @@ fn ozone_legend(scale: Scale?, goal: Goal) -> List<Html> {
   }
 
   if goal.threshold is some(level) {
-    parts.push(box(132, 60, 14, 3, threshold_color))
+    parts.push(rectangle(132, 60, 14, 3, threshold_color))
     parts.push(label(152, 66, "threshold of {level}"))
   }
 
@@ -136,7 +139,7 @@ fn ozone_legend(scale: Scale?, goal: Goal) -> List<Html> {
 }
 
 fn ozone_panel(campaign: Campaign, atlas: Atlas, layer: Layer, scale: Scale?) -> List<Html> {
-  var parts: List<Html> = [box(0, 0, panel, panel, no_estimate_color)]
+  var parts: List<Html> = [rectangle(0, 0, panel, panel, no_estimate_color)]
   if scale is some(range) {
     estimates = surface.estimate(atlas, campaign.space.steps, layer.level, panel / tile)
     parts.push(bands(estimates, range))
@@ -152,9 +155,9 @@ fn ozone_panel(campaign: Campaign, atlas: Atlas, layer: Layer, scale: Scale?) ->
   parts + frame(campaign.space, "Ozone, interpolated{at}")
 }
 
-// Each run of tiles of one color in a row is one box.
+// Each run of tiles of one color in a row is one rectangle.
 fn bands(estimates: Surface, scale: Scale) -> Html {
-  var boxes = List<Html>()
+  var rectangles = List<Html>()
   for row in 0..estimates.side {
     colors = List.filled_by(estimates.side, column => {
       if estimates.at(column, row) is some(ozone) { scale.color(ozone) } else { no_estimate_color }
@@ -164,13 +167,13 @@ fn bands(estimates: Surface, scale: Scale) -> Html {
     for end in 1..=colors.size {
       if end == colors.size or colors[end] != colors[start] {
         top = panel - (row + 1) * tile
-        boxes.push(box(start * tile, top, (end - start) * tile, tile, colors[start]))
+        rectangles.push(rectangle(start * tile, top, (end - start) * tile, tile, colors[start]))
         start = end
       }
     }
   }
 
-  "<g shape-rendering='crispEdges'>{boxes}</g>"
+  "<g shape-rendering='crispEdges'>{rectangles}</g>"
 }
 
 // The edges between tiles that are on opposite sides of the threshold.
@@ -199,7 +202,7 @@ fn status_legend(campaign: Campaign, survey: [Surveyed]) -> List<Html> {
   var parts = List<Html>(), y = 0
   for status in Status.all {
     if not survey.any(entry => entry.status == status) { continue }
-    parts.push("<g stroke='#888888'>{box(0, y, 14, 12, status_color(status))}</g>")
+    parts.push("<g stroke='#888888'>{rectangle(0, y, 14, 12, status_color(status))}</g>")
     parts.push(
       label(20, y + 11, "{status.label}, {summary.share_of_map(campaign, survey, status)}")
     )
@@ -229,7 +232,8 @@ fn status_panel(
   })
 
   points = progress.by_point.keys().filter(point => layer.from <= F64(point[2]) < layer.to)
-  grain = grain_of(space, shown.map(entry => entry.region) + points.map(point => box_at(point)))
+  grain =
+    grain_of(space, shown.map(entry => entry.region) + points.map(point => Region.of_point(point)))
 
   var regions = List<Html>()
   for Surveyed { region, status } in shown.sorted_by(entry => -Int(entry.status)) {
@@ -247,7 +251,12 @@ fn status_panel(
   for point in points.sorted_by(point => progress.by_point[point] is not :finished(_)) {
     (x, y) = pixel(space, point)
     parts.push(
-      marker(x, y, progress.by_point[point], mark_scale(space, grain.around(box_at(point))))
+      marker(
+        x,
+        y,
+        progress.by_point[point],
+        mark_scale(space, grain.around(Region.of_point(point))),
+      )
     )
   }
 
@@ -261,8 +270,6 @@ fn status_panel(
 
   frame(space, "Regions{within}") + parts
 }
-
-fn box_at(point: Point) -> Region { Region { low: point, high: point } }
 
 // The squares are as small as full-size marks allow, so a fine patch shrinks only those near it.
 fn grain_of(space: Space, boxes: [Region]) -> Grain {
@@ -302,9 +309,9 @@ fn frame(space: Space, title: Str) -> List<Html> {
   for quarter in 0..=4 {
     fraction = F64(quarter) / 4.0
     offset = quarter * panel / 4
-    parts.push(box(offset, panel, 1, 7, ink))
+    parts.push(rectangle(offset, panel, 1, 7, ink))
     parts.push(label(offset, panel + 22, axis_number(across, fraction), "middle"))
-    parts.push(box(-7, panel - offset, 7, 1, ink))
+    parts.push(rectangle(-7, panel - offset, 7, 1, ink))
     parts.push(label(-10, panel - offset + 5, axis_number(up, fraction), "end"))
   }
 
@@ -332,7 +339,7 @@ fn short_number(value: F64, slack: F64) -> Text {
   printf.format_double(value, 'g', 12)
 }
 
-fn box(x: Int, y: Int, width: Int, height: Int, color: Str) -> Html {
+fn rectangle(x: Int, y: Int, width: Int, height: Int, color: Str) -> Html {
   "<rect x='{x}' y='{y}' width='{width}' height='{height}' fill='{color}'/>\n"
 }
 

@@ -27,7 +27,7 @@ test "a failure is marked, and isn't on the color scale" {
   )
 
   expect drawn(campaign).contains(marker(0.0, 400.0, :failed("")).text())
-  expect drawn(campaign).contains(box(0, 398, 100, 2, no_estimate_color).text())
+  expect drawn(campaign).contains(rectangle(0, 398, 100, 2, no_estimate_color).text())
 }
 
 test "a coarse region doesn't paint over the failures of a finer one below it" {

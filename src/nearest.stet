@@ -52,7 +52,7 @@ fn Target.squared_distance(self, box: Region) -> i128 {
 }
 
 fn Target.squared_gap(self, box: Region, axis: AxisIndex) -> i128 {
-  claim if box.low == box.high { result == @squared_offset(box.low, axis) }
+  claim if box.is_point() { result == @squared_offset(box.low, axis) }
   claim every point: Point {
     if box.contains(point) { result <= @squared_offset(point, axis) }
   }
@@ -103,7 +103,7 @@ fn bounds_of(points: [Point]) -> Region? {
   }
 
   first = try points.first()
-  var bounds = Region { low: first, high: first }
+  var bounds = Region.of_point(first)
   for point in points { bounds = bounds.stretched_to(point) }
   bounds
 }
@@ -157,7 +157,7 @@ data Candidate { squared_distance: i128, point: Point }
 Candidate is Ordered
 
 fn Target.candidate(self, point: Point) -> Candidate {
-  Candidate { squared_distance: @squared_distance(Region { low: point, high: point }), point }
+  Candidate { squared_distance: @squared_distance(Region.of_point(point)), point }
 }
 
 fn Target.best_of(self, points: [Point], so_far: Candidate) -> Candidate {

@@ -2,26 +2,26 @@
 import ./grid { Point, Region }
 import ./ledger { Ozone, Outcomes }
 
-pub type Patch { cell: Region, pub readonly corners: List<(Point, Ozone)> }
+pub type Patch { box: Region, pub readonly corners: List<(Point, Ozone)> }
 
-pub fn Patch.of(cell: Region, outcomes: Outcomes) -> Patch? {
+pub fn Patch.of(box: Region, outcomes: Outcomes) -> Patch? {
   // Nothing is interpolated unless every corner has a result.
   claim (result is not none)
-    == every corner in cell.corners() { outcomes.get(corner) is some(:finished(_)) }
+    == every corner in box.corners() { outcomes.get(corner) is some(:finished(_)) }
 
   claim if result is some(patch) {
     every (corner, ozone) in patch.corners {
-      cell.is_corner(corner) and outcomes.get(corner) is some(:finished(known)) and known == ozone
+      box.is_corner(corner) and outcomes.get(corner) is some(:finished(known)) and known == ozone
     }
   }
 
   var corners = List<(Point, Ozone)>()
-  for corner in cell.corners() {
+  for corner in box.corners() {
     some(:finished(ozone)) = outcomes.get(corner) else return none
     corners.push((corner, ozone))
   }
 
-  Patch { cell, corners }
+  Patch { box, corners }
 }
 
 // The position is in steps.
@@ -45,8 +45,8 @@ pub fn Patch.ozone_at(self, position: [F64; 3]) -> Ozone {
 fn Patch.weight(self, corner: Point, position: [F64; 3]) -> F64 {
   var product = 1.0
   for axis in 0..3 {
-    if @cell.width(axis) > 0 {
-      product *= 1.0 - (position[axis] - F64(corner[axis])).abs() / F64(@cell.width(axis))
+    if @box.width(axis) > 0 {
+      product *= 1.0 - (position[axis] - F64(corner[axis])).abs() / F64(@box.width(axis))
     }
   }
 

@@ -1,6 +1,6 @@
-// A slow, plain `estimate` and `crossings`, from the ticket's words. They call none of the
-// program's geometry or interpolation, so that a slip there can't change both. Conditions equal
-// steps here.
+// A slow, plain `estimate` and `crossings`, from the words of the README and the notes. They call
+// none of the program's geometry or interpolation, so that a slip there can't change both.
+// Conditions equal steps here.
 import random
 import ./campaign { Campaign }
 import ./lab { draw_campaign }

@@ -95,7 +95,7 @@ test "a finished map predicts the points that were never run" {
       for y in region.low[1]..=region.high[1] {
         point: Point = [x, y, region.low[2]]
         at = [F64(x), F64(y), F64(point[2])]
-        estimate = Patch.of(region.cell_around(point), samples)?.at(at)
+        estimate = Patch.of(region.own_box_around(point), samples)?.at(at)
         expect estimate is some(ozone) and ozone.is_near(ridge(at[0], at[1], at[2]), 1.0)
       }
     }

@@ -89,7 +89,8 @@ fn advice(campaign: Campaign, survey: [Surveyed], now: Moment) -> List<Text> {
     return ["Run `nextruns next` again when more results have arrived."]
   }
 
-  // A restored backup may lack the later splits, and yet have their results.
+  // A backup that was restored with regions.csv missing or bad lacks the later splits, and yet has
+  // their results.
   if trial.mesh.splits.size > campaign.mesh.splits.size and not needs_more_points(trial.survey()) {
     return ["`nextruns next` would split regions whose results are already in."]
   }

@@ -86,12 +86,12 @@ spec fn meets_goal_around(
 ) -> Bool {
   require region.contains(point)
 
-  cell = region.cell_around(point)
-  interpolate(cell, point, outcomes) is some(estimate)
+  box = region.own_box_around(point)
+  interpolate(box, point, outcomes) is some(estimate)
     and goal.is_within_tolerance(ozone, estimate)
     and every corner: Point {
-      if cell.is_corner(corner) and outcomes.get(corner) is some(:finished(other)) {
-        is_located(region, cell.widest_axis(), ozone, other, goal)
+      if box.is_corner(corner) and outcomes.get(corner) is some(:finished(other)) {
+        is_located(region, box.widest_axis(), ozone, other, goal)
       }
     }
 }
@@ -291,8 +291,8 @@ fn findings_at(
   }
 
   // A finer neighbor has points on the border, between this region's own.
-  cell = region.cell_around(point)
-  if cell.low != cell.high { return findings_around(region, point, ozone, outcomes, goal) }
+  box = region.own_box_around(point)
+  if not box.is_point() { return findings_around(region, point, ozone, outcomes, goal) }
 
   // Each axis is tried alone, because at a saddle their errors would cancel.
   var findings = List<Finding>()
@@ -329,8 +329,8 @@ fn findings_along(
     region.is_own_point(ends[0]) and region.is_own_point(ends[1])
   }
 
-  misses(axis, ozone, halfway_between(ends, outcomes), goal)
-    + crossings(axis, ozone, ends, outcomes, goal)
+  miss_findings(axis, ozone, halfway_between(ends, outcomes), goal)
+    + threshold_findings(axis, ozone, ends, outcomes, goal)
 }
 
 fn findings_around(
@@ -346,23 +346,23 @@ fn findings_around(
     are_harmless(result, region) == meets_goal_around(region, point, ozone, outcomes, goal)
   }
 
-  cell = region.cell_around(point)
+  box = region.own_box_around(point)
   prove every corner: Point {
-    if cell.is_corner(corner) { region.is_own_point(corner) }
+    if box.is_corner(corner) { region.is_own_point(corner) }
   }
 
-  widest = cell.widest_axis()
-  estimate = interpolate(cell, point, outcomes)
+  widest = box.widest_axis()
+  estimate = interpolate(box, point, outcomes)
   prove if has_own_results(region, outcomes) { estimate is not none }
-  missed = misses(widest, ozone, estimate, goal)
-  crossed = crossings(widest, ozone, cell.corners(), outcomes, goal)
+  missed = miss_findings(widest, ozone, estimate, goal)
+  crossed = threshold_findings(widest, ozone, box.corners(), outcomes, goal)
   prove are_harmless(missed + crossed, region)
     == (are_harmless(missed, region) and are_harmless(crossed, region))
   prove if are_harmless(crossed, region) { crossed.is_empty() or not region.can_split(widest) }
   prove if meets_goal_around(region, point, ozone, outcomes, goal) and region.can_split(widest) {
     crossed.is_empty()
   } by {
-    prove every corner in cell.corners() { cell.is_corner(corner) }
+    prove every corner in box.corners() { box.is_corner(corner) }
   }
 
   missed + crossed
@@ -374,15 +374,15 @@ fn halfway_between(ends: [Point; 2], outcomes: Outcomes) -> F64? {
   0.5 * low + 0.5 * high
 }
 
-fn interpolate(cell: Region, point: Point, outcomes: Outcomes) -> F64? {
+fn interpolate(box: Region, point: Point, outcomes: Outcomes) -> F64? {
   claim (result is not none) == every corner: Point {
-    if cell.is_corner(corner) { outcomes.get(corner) is some(:finished(_)) }
+    if box.is_corner(corner) { outcomes.get(corner) is some(:finished(_)) }
   }
 
-  Patch.of(cell, outcomes)?.at([F64(point[0]), F64(point[1]), F64(point[2])])
+  Patch.of(box, outcomes)?.at([F64(point[0]), F64(point[1]), F64(point[2])])
 }
 
-fn misses(axis: AxisIndex, ozone: F64, estimate: F64?, goal: Goal) -> List<Finding> {
+fn miss_findings(axis: AxisIndex, ozone: F64, estimate: F64?, goal: Goal) -> List<Finding> {
   claim every finding in result { finding.axis == axis and finding.cause is :miss }
   claim result.is_empty() == (estimate is not some(value) or goal.is_within_tolerance(ozone, value))
 
@@ -394,7 +394,7 @@ fn misses(axis: AxisIndex, ozone: F64, estimate: F64?, goal: Goal) -> List<Findi
   if is_allowed { [] } else { [Finding { axis, cause: :miss, change }] }
 }
 
-fn crossings(
+fn threshold_findings(
   axis: AxisIndex,
   ozone: F64,
   neighbors: [Point],
