@@ -4,9 +4,9 @@ import markup
 import printf
 import ./atlas { Atlas }
 import ./campaign { Campaign, Surveyed }
-import ./grain { Grain }
 import ./grid { Point, Region, Step }
 import ./ledger { Evidence, Outcome, Progress }
+import ./mark_sizes { MarkSizes, full_dot_radius }
 import ./space { Axis, Space }
 import ./summary
 import ./surface { Surface }
@@ -21,12 +21,6 @@ const right_panel_x = 600
 const legend_y = 100
 const first_row_y = 250
 const row_height = 490
-const dot_radius = 1.6
-const outline_width = 0.6
-
-// Where points are this many pixels apart, dots and outlines hide under a third of a region. Where
-// they're closer, both shrink in proportion.
-const full_size_spacing = 6.25
 
 // Rounding may move a label's number by this part of its range, which is less than a pixel.
 const label_slack = 0.001
@@ -68,7 +62,7 @@ pub fn draw(campaign: Campaign, atlas: Atlas) -> Text {
   for row, layer in layers {
     y = first_row_y + row * row_height
     parts.push(moved(left_panel_x, y, ozone_panel(campaign, atlas, layer, scale)))
-    parts.push(moved(right_panel_x, y, status_panel(campaign, survey, progress, layer)))
+    parts.push(moved(right_panel_x, y, status_panel(campaign.space, survey, progress, layer)))
   }
 
   height = first_row_y + layers.size * row_height - 20
@@ -91,9 +85,30 @@ fn layers_of(space: Space) -> List<Layer> {
   })
 }
 
+fn Layer.slab_has(self, point: Point) -> Bool { @from <= F64(point[2]) < @to }
+
+fn Layer.slab_overlaps(self, region: Region) -> Bool {
+  F64(region.high[2]) > @from and F64(region.low[2]) < @to
+}
+
+// The end of an ozone panel's title. With two axes there's nothing to add.
+fn Layer.describe_level(self, space: Space) -> Text {
+  axis = space.axes.get(2) else return ""
+  " at {axis.name} = {axis_number(axis, F64(@level) / F64(space.steps))}"
+}
+
+// The same for a panel of regions.
+fn Layer.describe_slab(self, space: Space) -> Text {
+  axis = space.axes.get(2) else return ""
+  from = axis_number(axis, max(@from / F64(space.steps), 0.0))
+  to = axis_number(axis, min(@to / F64(space.steps), 1.0))
+  " at {axis.name} {from} to {to}"
+}
+
 // The lowest and highest results.
 data Scale { low: F64, high: F64 }
 
+// This goes by the evidence, as the tiles that it colors do.
 fn color_scale(evidence: Evidence) -> Scale? {
   values = evidence.by_point.filter_map((_, outcome) => if outcome is :finished(ozone) {
     F64(ozone)
@@ -146,13 +161,7 @@ fn ozone_panel(campaign: Campaign, atlas: Atlas, layer: Layer, scale: Scale?) ->
     parts.push(threshold_line(estimates, campaign.policy.goal))
   }
 
-  at = if campaign.space.axes.get(2) is some(axis) {
-    " at {axis.name} = {axis_number(axis, F64(layer.level) / F64(campaign.space.steps))}"
-  } else {
-    ""
-  }
-
-  parts + frame(campaign.space, "Ozone, interpolated{at}")
+  parts + frame(campaign.space, "Ozone, interpolated{layer.describe_level(campaign.space)}")
 }
 
 // Each run of tiles of one color in a row is one rectangle.
@@ -218,26 +227,23 @@ fn status_legend(campaign: Campaign, survey: [Surveyed]) -> List<Html> {
   parts
 }
 
-// This shows all of a slab, seen from above. Unresolved regions are drawn over settled ones, so
-// none can hide between two levels.
-fn status_panel(
-  campaign: Campaign,
-  survey: [Surveyed],
-  progress: Progress,
-  layer: Layer,
-) -> List<Html> {
-  space = campaign.space
-  shown = survey.filter(entry => {
-    F64(entry.region.high[2]) > layer.from and F64(entry.region.low[2]) < layer.to
-  })
+// This shows all of a slab, seen from above.
+fn status_panel(space: Space, survey: [Surveyed], progress: Progress, layer: Layer) -> List<Html> {
+  shown = survey.filter(entry => layer.slab_overlaps(entry.region))
+  points = progress.by_point.keys().filter(point => layer.slab_has(point))
+  boxes = shown.map(entry => entry.region) + points.map(point => Region.of_point(point))
+  sizes = MarkSizes(boxes, space.steps, panel)
 
-  points = progress.by_point.keys().filter(point => layer.from <= F64(point[2]) < layer.to)
-  grain =
-    grain_of(space, shown.map(entry => entry.region) + points.map(point => Region.of_point(point)))
+  var parts = frame(space, "Regions{layer.describe_slab(space)}")
+  parts.push(region_rectangles(space, shown, sizes))
+  parts + point_markers(space, points, progress, sizes)
+}
 
+// Unresolved regions are drawn over settled ones, so none can hide between two levels.
+fn region_rectangles(space: Space, shown: [Surveyed], sizes: MarkSizes) -> Html {
   var regions = List<Html>()
   for Surveyed { region, status } in shown.sorted_by(entry => -Int(entry.status)) {
-    stroke = outline_width * mark_scale(space, grain.around(region))
+    stroke = sizes.outline_width(region)
     (left, bottom) = pixel(space, region.low)
     (right, top) = pixel(space, region.high)
     span = "{space.conditions(region.low).join(", ")} to {space.conditions(region.high).join(", ")}"
@@ -247,40 +253,21 @@ fn status_panel(
       """)
   }
 
-  var parts: List<Html> = ["<g stroke='#888888'>{regions}</g>\n"]
-  for point in points.sorted_by(point => progress.by_point[point] is not :finished(_)) {
+  "<g stroke='#888888'>{regions}</g>\n"
+}
+
+// These go by the progress, as the regions' statuses do, so a point is marked as waiting while its
+// retry is out. The finished ones are drawn first, so that they hide no other.
+fn point_markers(
+  space: Space,
+  points: [Point],
+  progress: Progress,
+  sizes: MarkSizes,
+) -> List<Html> {
+  points.sorted_by(point => progress.by_point[point] is not :finished(_)).map(point => {
     (x, y) = pixel(space, point)
-    parts.push(
-      marker(
-        x,
-        y,
-        progress.by_point[point],
-        mark_scale(space, grain.around(Region.of_point(point))),
-      )
-    )
-  }
-
-  within = if space.axes.get(2) is some(axis) {
-    from = axis_number(axis, max(layer.from / F64(space.steps), 0.0))
-    to = axis_number(axis, min(layer.to / F64(space.steps), 1.0))
-    " at {axis.name} {from} to {to}"
-  } else {
-    ""
-  }
-
-  frame(space, "Regions{within}") + parts
-}
-
-// The squares are as small as full-size marks allow, so a fine patch shrinks only those near it.
-fn grain_of(space: Space, boxes: [Region]) -> Grain {
-  var side = 1
-  while mark_scale(space, side) < 1.0 { side *= 2 }
-  Grain(boxes, side)
-}
-
-// The part of their full size that dots and outlines have, where points are this many steps apart.
-fn mark_scale(space: Space, spacing: Int) -> F64 {
-  min(F64(spacing * panel) / F64(space.steps) / full_size_spacing, 1.0)
+    marker(x, y, progress.by_point[point], sizes.dot_radius(point))
+  })
 }
 
 fn pixel(space: Space, point: Point) -> (F64, F64) {
@@ -288,9 +275,9 @@ fn pixel(space: Space, point: Point) -> (F64, F64) {
   (F64(point[0]) * per_step, F64(panel) - F64(point[1]) * per_step)
 }
 
-fn marker(x: F64, y: F64, outcome: Outcome, dot_scale: F64 = 1.0) -> Html {
+fn marker(x: F64, y: F64, outcome: Outcome, dot_radius: F64 = full_dot_radius) -> Html {
   match outcome {
-    :finished(_) => "<circle cx='{x}' cy='{y}' r='{dot_radius * dot_scale}'/>\n"
+    :finished(_) => "<circle cx='{x}' cy='{y}' r='{dot_radius}'/>\n"
     :waiting => "<circle cx='{x}' cy='{y}' r='3.5' fill='#ffffff' stroke='#14508c'/>\n"
     :failed(_) => "<path d='M{x} {y}m-4 -4l8 8m0 -8l-8 8' stroke='#a50f15' stroke-width='2'/>\n"
     :lost => "<path d='M{x} {y}m0 -5l5 9l-10 0z' fill='#ffffff' stroke='#5c3510'/>\n"
