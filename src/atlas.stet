@@ -202,7 +202,14 @@ pub fn Atlas.boxes_across(self, level: Step) -> List<Region> {
     }
   }
 
-  boxes.keys().sorted_by(box => widths(box))
+  in_order_of_preference(boxes.keys())
+}
+
+// An estimate comes from the first usable box in this order, both in `look_up` and on the map. The
+// narrowest comes first, along the first axis, then the second, then the third.
+fn in_order_of_preference(take boxes: List<Region>) -> List<Region> {
+  boxes.sort_by(box => widths(box))
+  boxes
 }
 
 fn Atlas.narrowest_usable(self, boxes: [Region]) -> Region? {
@@ -211,14 +218,7 @@ fn Atlas.narrowest_usable(self, boxes: [Region]) -> Region? {
     if is_sound(box, @evidence) { result is some(chosen) and widths(chosen) <= widths(box) }
   }
 
-  var narrowest: Region? = none
-  for box in boxes {
-    if (narrowest is not some(best) or widths(box) < widths(best)) and @is_usable(box) {
-      narrowest = box
-    }
-  }
-
-  narrowest
+  in_order_of_preference(boxes).first_where(box => @is_usable(box))
 }
 
 fn widths(box: Region) -> (Int, Int, Int) { (box.width(0), box.width(1), box.width(2)) }

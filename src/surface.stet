@@ -39,7 +39,9 @@ fn Surface.empty_tiles(self, box: Region, steps: Step) -> List<(Int, Int)> {
   empty
 }
 
-// The first tile whose middle is past this step.
+// The first tile whose middle is past this step. The step is `step * side / steps` tiles along, and
+// tile n has its middle at n + 1/2, so the answer is that count plus 1/2, rounded down. It's worked
+// out in whole numbers, so that rounding can't put a middle on the wrong side of a grid line.
 fn Surface.first_tile(self, step: Step, steps: Step) -> Int {
   (2 * step * @side + steps) / (2 * steps)
 }
