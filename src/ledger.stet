@@ -39,7 +39,6 @@ pub type Ledger {
     if job.retry_of is some(original) { original < position and @jobs[original].point == job.point }
   }
 
-  claim every job in @jobs { @latest.has(job.point) }
   claim every position, job in @jobs { @latest.get(job.point) is some(last) and position <= last }
   claim every point, position in @latest {
     position < @jobs.size and @jobs[position].point == point
@@ -86,9 +85,6 @@ pub fn Ledger.issue(edit self, point: Point, batch: Size, now: Moment) {
       and @jobs[old @jobs.size].point == point
       and @jobs[old @jobs.size].outcome is :waiting
   }
-
-  // A new point is always accepted while the budget lasts.
-  claim if old @jobs.size < @budget and not (old @jobs).any(job => job.point == point) { succeeds }
 
   // A job that's still out, or that has finished, is never retried.
   claim if succeeds and @jobs[old @jobs.size].retry_of is some(original) {

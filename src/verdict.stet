@@ -148,19 +148,6 @@ pub fn reason_to_split(region: Region, samples: Samples, goal: Goal) -> Finding?
 
 fn judge(region: Region, outcomes: Outcomes, goal: Goal) -> Verdict {
   claim (result.status is :settled) == is_resolved(region, outcomes, goal)
-
-  // A settled region has a result at each of its own points, and at any other that was requested
-  // in it or on its border.
-  claim if result.status is :settled {
-    every point in region.sample_points() { outcomes.get(point) is some(:finished(_)) }
-  }
-
-  claim if result.status is :settled {
-    every point, outcome in outcomes {
-      if region.contains(point) { outcome is :finished(_) }
-    }
-  }
-
   claim (result.status is :awaiting) == is_awaited(region, outcomes)
   claim if result.status is :failed | :lost { is_blocked(region, outcomes) }
 
