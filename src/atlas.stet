@@ -202,15 +202,14 @@ pub fn Atlas.boxes_across(self, level: Step) -> List<Region> {
     }
   }
 
-  in_order_of_preference(boxes.keys())
+  var ordered = boxes.keys()
+  ordered.sort_with(is_preferred)
+  ordered
 }
 
-// An estimate comes from the first usable box in this order, both in `look_up` and on the map. The
-// narrowest comes first, along the first axis, then the second, then the third.
-fn in_order_of_preference(take boxes: List<Region>) -> List<Region> {
-  boxes.sort_by(box => widths(box))
-  boxes
-}
+// Which box an estimate comes from when both are usable, in `look_up` and on the map alike. It's
+// the narrower along the first axis, then the second, then the third.
+fn is_preferred(box: Region, other: Region) -> Bool { widths(box) < widths(other) }
 
 fn Atlas.narrowest_usable(self, boxes: [Region]) -> Region? {
   claim if result is some(chosen) { boxes.has(chosen) and is_sound(chosen, @evidence) }
@@ -218,7 +217,14 @@ fn Atlas.narrowest_usable(self, boxes: [Region]) -> Region? {
     if is_sound(box, @evidence) { result is some(chosen) and widths(chosen) <= widths(box) }
   }
 
-  in_order_of_preference(boxes).first_where(box => @is_usable(box))
+  var narrowest: Region? = none
+  for box in boxes {
+    if (narrowest is not some(best) or is_preferred(box, best)) and @is_usable(box) {
+      narrowest = box
+    }
+  }
+
+  narrowest
 }
 
 fn widths(box: Region) -> (Int, Int, Int) { (box.width(0), box.width(1), box.width(2)) }
